@@ -1,0 +1,34 @@
+import ./samples { nimble, schedule }
+
+test "a shortfall and a surplus are each kept apart from the output" {
+  expect balance(90, schedule("50 w 40"))
+    == Balance { demand: 90, output: 90, shortfall: 0, surplus: 0 }
+  expect balance(90, schedule("50 - -"))
+    == Balance { demand: 90, output: 50, shortfall: 40, surplus: 0 }
+  expect balance(90, schedule("50 45"))
+    == Balance { demand: 90, output: 90, shortfall: 0, surplus: 5 }
+}
+
+test "an hour is secure up to the last megawatt of spare capacity" {
+  fleet = [nimble(), nimble()]
+  expect assess(fleet, 100, schedule("60 40")).is_secure
+  expect not assess(fleet, 101, schedule("61 40")).is_secure
+  expect worst_trip(fleet, schedule("61 40")).missing_reserve() == 1
+}
+
+test "a unit that's off, warming or slow is no cover" {
+  expect not assess([nimble(), nimble()], 10, schedule(each("10 -", "10 w"))).is_secure
+
+  slow = Unit { ..nimble(), ramp: 9 }
+  expect worst_trip([nimble(), slow], schedule("10 0")) == Trip { lost: 10, cover: 9 }
+}
+
+test "a smaller unit can be the harder one to replace" {
+  fleet = [Unit { ..nimble(), max_output: 50 }, nimble()]
+  expect worst_trip(fleet, schedule("50 10")) == Trip { lost: 10, cover: 0 }
+}
+
+test "an hour with a shortfall isn't secure, and an idle one with no demand is" {
+  expect not assess([nimble(), nimble()], 11, schedule("5 5")).is_secure
+  expect assess([nimble()], 0, schedule("-")).is_secure
+}
