@@ -1,0 +1,90 @@
+// A plan for the whole forecast, which keeps every unit's rules, and what it costs.
+import ./hours { Hour }
+import ./units { Activity, Heat, Megawatts, Unit }
+
+// `demand` has one figure for each hour.
+pub data Station { fleet: List<Unit>, demand: List<Megawatts> }
+
+// `schedules` has a list for each unit, with an activity for each hour.
+pub type Plan { pub readonly station: Station, pub readonly schedules: List<List<Activity>> }
+
+// The only way to make a Plan. Returns none if a schedule is missing or breaks its unit's rules.
+pub fn Plan.of(station: Station, take schedules: List<List<Activity>>) -> Plan? {
+  if schedules.size != station.fleet.size { return none }
+  for at, schedule in schedules {
+    if schedule.size != station.demand.size { return none }
+    if not station.fleet[at].can_follow(schedule) { return none }
+  }
+
+  Plan { station, schedules }
+}
+
+// What each unit does in that hour.
+pub fn Plan.activities(self, hour: Size) -> List<Activity> {
+  @schedules.map(schedule => schedule[hour])
+}
+
+pub fn Plan.hour(self, hour: Size) -> Hour {
+  hours.assess(@station.fleet, @station.demand[hour], @activities(hour))
+}
+
+pub fn Plan.all_hours(self) -> List<Hour> {
+  List.filled_by(@station.demand.size, hour => @hour(hour))
+}
+
+// An order is given as its hour begins.
+pub type Action = start(Heat) | stop
+pub data Order { hour: Size, action: Action }
+
+pub fn Plan.orders(self, unit_index: Size) -> List<Order> {
+  unit = @station.fleet[unit_index]
+  var orders = List<Order>(), state = unit.state
+  for hour, activity in @schedules[unit_index] {
+    if state is :off(hours_off) and activity is not :off {
+      orders.push(Order { hour, action: :start(unit.heat_after(hours_off)) })
+    }
+
+    if state is :running(_, _) and activity is :off { orders.push(Order { hour, action: :stop }) }
+    state = unit.next_state(state, activity) else panic("a plan keeps its units' rules")
+  }
+
+  orders
+}
+
+// In cents.
+pub data Cost { energy: Int = 0, running: Int = 0, starts: Int = 0 }
+
+pub fn Cost.total(self) -> Int { @energy + @running + @starts }
+
+pub fn Plan.cost(self) -> Cost {
+  var cost = Cost {}
+  for at, unit in @station.fleet {
+    for activity in @schedules[at] {
+      :running(output) = activity else continue
+      cost.energy += output * unit.energy_cost
+      cost.running += unit.running_cost
+    }
+
+    for order in @orders(at) {
+      if order.action is :start(heat) { cost.starts += unit.start(heat).cost }
+    }
+  }
+
+  cost
+}
+
+// What a plan should have as little of as it can, the most important first.
+pub type Aim = shortfall | surplus | missing_reserve | cost
+
+// In megawatt-hours, or for the cost, in cents.
+pub fn Plan.amount(self, aim: Aim) -> Int {
+  match aim {
+    :shortfall => @all_hours().sum(hour => hour.balance.shortfall)
+    :surplus => @all_hours().sum(hour => hour.balance.surplus)
+    :missing_reserve => @all_hours().sum(hour => hour.trip.missing_reserve())
+    :cost => @cost().total()
+  }
+}
+
+// Of two plans, the one with the lower score is the better.
+pub fn Plan.score(self) -> List<Int> { Aim.all.map(aim => @amount(aim)) }

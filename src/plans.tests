@@ -1,0 +1,45 @@
+import ./samples { nimble, schedule }
+import ./units { Start }
+
+test "a plan needs a whole schedule for each unit, which the unit can follow" {
+  station = Station { fleet: [nimble(), nimble()], demand: [5, 5] }
+  expect Plan.of(station, [schedule("5 5"), schedule("- -")]) is not none
+  expect Plan.of(station, [schedule("5 5")]) is none
+  expect Plan.of(station, [schedule("5 5"), schedule(each("-", "- - -", "- 101"))]) is none
+}
+
+fn priced() -> Unit {
+  Unit {
+    ..nimble(),
+    energy_cost: 3,
+    running_cost: 100,
+    hot_start: Start { cost: 10_000, warm_up: 0 },
+    cold_start: Start { cost: 70_000, warm_up: 1 },
+    cold_after: 2,
+  }
+}
+
+fn plan_of(unit: Unit, demand: List<Megawatts>, activities: Str) -> Plan {
+  Plan.of(Station { fleet: [unit], demand }, [schedule(activities)]) else panic("it's allowed")
+}
+
+test "each start is ordered and charged as hot or cold" {
+  plan = plan_of(priced(), List.filled(8, 0), "w 5 - 0 - - w 2")
+  expect plan.orders(0) == [
+    Order { hour: 0, action: :start(:cold) },
+    Order { hour: 2, action: :stop },
+    Order { hour: 3, action: :start(:hot) },
+    Order { hour: 4, action: :stop },
+    Order { hour: 6, action: :start(:cold) },
+  ]
+  expect plan.cost() == Cost { energy: 21, running: 300, starts: 150_000 }
+}
+
+test "a start that's under way isn't charged again" {
+  plan = plan_of(Unit { ..priced(), state: :warming(1) }, [0, 5], "w 5")
+  expect plan.orders(0).is_empty() and plan.cost().total() == 115
+}
+
+test "the score has the shortfall, the surplus, the missing reserve and the cost" {
+  expect plan_of(nimble(), [10, 10], "7 12").score() == [3, 2, 19, 19_000]
+}
