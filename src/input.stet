@@ -1,0 +1,156 @@
+// Reads the units and the forecast from CSV, and refuses what can't be true.
+import csv
+import ./units { Hours, Megawatts, Start, State, Unit }
+
+pub type Money = Decimal(2)
+type Price = Money where 0 <= it <= 1_000_000_000
+
+pub data Invalid { message: Text }
+
+fn invalid_at(line: Int, problem: Str) -> Invalid { Invalid { message: "line {line}: {problem}" } }
+
+// Passes each row to `handle`, with the number of its line.
+fn each_row<T: csv.Csv + Owned>(text: Str, handle: fn(T, Int) fails Invalid) fails Invalid {
+  var reader = csv.named_reader(text, csv.guess_separator(text)) catch e {
+    fail Invalid { message: "{e}" }
+  }
+
+  reader.rename_columns(name => name.trim().lower_ascii()) catch e {
+    fail Invalid { message: "{e}" }
+  }
+
+  while (reader.next() catch e { fail Invalid { message: "{e}" } }) {
+    if reader.row.all(cell => cell.is_blank()) { continue }
+    row = reader.decode<T>(csv.RecordOptions { trim_cells: true }) catch e {
+      fail Invalid { message: "{e}" }
+    }
+
+    handle(row, reader.line)
+  }
+}
+
+// With the `hours` column, these read as "on for 5", "off for 5" and "ready in 5".
+type StateName = on | off | ready_in
+
+data UnitRow {
+  name: Text,
+  min_mw: Megawatts,
+  max_mw: Megawatts,
+  ramp_mw: Megawatts,
+  min_on: Hours,
+  min_off: Hours,
+  cost_per_mwh: Price,
+  cost_per_hour: Price,
+  hot_cost: Price,
+  hot_warm_up: Hours,
+  cold_cost: Price,
+  cold_warm_up: Hours,
+  cold_after: Hours,
+  state: StateName,
+  hours: Hours,
+  output_mw: Megawatts,
+}
+
+UnitRow is csv.Csv
+
+fn UnitRow.problem(self) -> Str? {
+  if @name.is_empty() { return "the unit has no name" }
+  if @min_mw > @max_mw { return "min_mw is above max_mw" }
+  if @state is :on and not (@min_mw <= @output_mw <= @max_mw) {
+    return "the unit is on, so output_mw has to be from min_mw to max_mw"
+  }
+
+  if @state is not :on and @output_mw != 0 { return "the unit isn't on, so output_mw has to be 0" }
+  none
+}
+
+fn UnitRow.unit(self) -> Unit {
+  Unit {
+    name: @name,
+    min_output: @min_mw,
+    max_output: @max_mw,
+    ramp: @ramp_mw,
+    min_on: @min_on,
+    min_off: @min_off,
+    energy_cost: @cost_per_mwh.units,
+    running_cost: @cost_per_hour.units,
+    hot_start: Start { cost: @hot_cost.units, warm_up: @hot_warm_up },
+    cold_start: Start { cost: @cold_cost.units, warm_up: @cold_warm_up },
+    cold_after: @cold_after,
+    state: match @state {
+      :on => State.running(@hours, @output_mw)
+      :off => State.off(@hours)
+      :ready_in => State.warming(@hours)
+    },
+  }
+}
+
+pub fn read_fleet(text: Str) -> List<Unit> {
+  var fleet = List<Unit>(), names = Set<Text>()
+  each_row<UnitRow>(text, (row, line) => {
+    if row.problem() is some(problem) { fail invalid_at(line, problem) }
+    if names.has(row.name) { fail invalid_at(line, "an earlier unit has the same name") }
+    names.add(row.name)
+    fleet.push(row.unit())
+  })
+
+  if fleet.is_empty() { fail Invalid { message: "there are no units" } }
+  fleet
+}
+
+data ForecastRow { hour: Text, demand_mw: Megawatts }
+
+ForecastRow is csv.Csv
+
+// Each hour has a label for the sheet, and a demand.
+pub data Forecast { labels: List<Text>, demand: List<Megawatts> }
+
+// An hour is named by the clock, which goes round at midnight, or by a number, which doesn't.
+type HourName = clock(Hours) | number(Hours)
+
+fn HourName.read(text: Str) -> HourName? {
+  digits = text.strip_suffix(":00") else return :number(try Hours.of(try text.parse_digits(10)))
+  hour = try digits.parse_digits(10)
+  if hour <= 24 { :clock(hour) } else { none }
+}
+
+fn HourName.is_later_by(self, first: HourName, hours: Size) -> Bool {
+  match (first, self) {
+    (:clock(start), :clock(hour)) => (start + hours) % 24 == hour % 24
+    (:number(start), :number(hour)) => start + hours == hour
+    else => false
+  }
+}
+
+// The label of the hour that's `hours` after this one, such as "06:00+1" on the next day.
+fn HourName.label_after(self, hours: Size) -> Text {
+  match self {
+    :number(start) => "{start + hours}"
+    :clock(start) => {
+      days = (start + hours) / 24
+      "{((start + hours) % 24).zero_pad(2)}:00" + if days > 0 { "+{days}" } else { "" }
+    }
+  }
+}
+
+// A missing or repeated hour is refused, since it would hide a broken ramp or minimum time.
+pub fn read_forecast(text: Str) -> Forecast {
+  var forecast = Forecast { labels: [], demand: [] }, first: HourName? = none
+  each_row<ForecastRow>(text, (row, line) => {
+    name = HourName.read(row.hour)
+      else fail invalid_at(line, "the hour has to be like 06:00, or a whole number")
+    start = first else name
+    first = start
+
+    label = start.label_after(forecast.demand.size)
+    if not name.is_later_by(start, forecast.demand.size) {
+      fail invalid_at(line, "expected hour {label.cut('+').0} next")
+    }
+
+    forecast.labels.push(label)
+    forecast.demand.push(row.demand_mw)
+  })
+
+  if forecast.demand.is_empty() { fail Invalid { message: "there are no hours" } }
+  forecast
+}

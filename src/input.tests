@@ -1,0 +1,77 @@
+const header = "name,min_mw,max_mw,ramp_mw,min_on,min_off,cost_per_mwh,cost_per_hour,"
+  + "hot_cost,hot_warm_up,cold_cost,cold_warm_up,cold_after,state,hours,output_mw\n"
+
+const row = "Coal 1,10,90,20,3,4,5.25,60,700,1,800,2,9,on,12,50\n"
+
+test "each column goes to its own field" {
+  expect read_fleet(header + row) == [
+    Unit {
+      name: "Coal 1",
+      min_output: 10,
+      max_output: 90,
+      ramp: 20,
+      min_on: 3,
+      min_off: 4,
+      energy_cost: 525,
+      running_cost: 6000,
+      hot_start: Start { cost: 70_000, warm_up: 1 },
+      cold_start: Start { cost: 80_000, warm_up: 2 },
+      cold_after: 9,
+      state: :running(12, 50),
+    },
+  ]
+  expect read_fleet(header + row.replace("on,12,50", "off,7,0"))[0].state == :off(7)
+  expect read_fleet(header + row.replace("on,12,50", "ready_in,2,0"))[0].state == :warming(2)
+}
+
+fn fleet_problem(rows: Str) -> Text {
+  _ = read_fleet(header + rows) catch e { return e.message }
+  "accepted"
+}
+
+test "a unit that can't exist is refused" {
+  expect fleet_problem("") == "there are no units"
+  expect fleet_problem(row + row) == "line 3: an earlier unit has the same name"
+  expect fleet_problem(row.replace("Coal 1", " ")) == "line 2: the unit has no name"
+  expect fleet_problem(row.replace(",10,", ",91,")) == "line 2: min_mw is above max_mw"
+  expect fleet_problem(row.replace(",50", each(",9", ",91")))
+    == "line 2: the unit is on, so output_mw has to be from min_mw to max_mw"
+  expect fleet_problem(row.replace("on", each("off", "ready_in")))
+    == "line 2: the unit isn't on, so output_mw has to be 0"
+}
+
+test "a number that's out of range, or too fine, is refused with its column" {
+  expect fleet_problem(row.replace(",20,", each(",-1,", ",2.5,", ",1000001,", ",,")))
+    .contains("ramp_mw")
+  expect fleet_problem(row.replace("5.25", each("-1", "5.255", "1000000001", "x")))
+    .contains("cost_per_mwh")
+}
+
+test "a spreadsheet's file is read" {
+  expect read_forecast("\u{feff}Hour; Demand_MW;note\r\n1; 50;x\r\n;;\r\n2;60;\r\n")
+    == Forecast { labels: ["1", "2"], demand: [50, 60] }
+}
+
+test "the clock goes round at midnight" {
+  expect read_forecast("hour,demand_mw\n23:00,1\n{each("00", "24")}:00,2\n1:00,3\n").labels
+    == ["23:00", "00:00+1", "01:00+1"]
+}
+
+fn forecast_problem(rows: Str) -> Text {
+  _ = read_forecast("hour,demand_mw\n{rows}") catch e { return e.message }
+  "accepted"
+}
+
+test "a missing, repeated or misspelled hour is refused" {
+  expect forecast_problem("") == "there are no hours"
+  expect forecast_problem("1,5\n{each("3", "1", "02:00")},5") == "line 3: expected hour 2 next"
+  expect forecast_problem("23:00,5\n01:00,5") == "line 3: expected hour 00:00 next"
+  expect forecast_problem("{each("06:30", "25:00", "-1", "noon")},5")
+    == "line 2: the hour has to be like 06:00, or a whole number"
+}
+
+test "a damaged file is read or refused, and never panics" (position: u16, byte: u8) {
+  var bytes = copy (header + row).bytes
+  bytes[Int(position) % bytes.size] = byte
+  _ = read_fleet(bytes.utf8_lossy()) catch Invalid(_) { return }
+}
