@@ -1,5 +1,7 @@
-// Units for the tests to share.
-import ./units { Activity, Start, Unit }
+// Units and stations for the tests to share.
+import random
+import ./plans { Station }
+import ./units { Activity, Start, State, Unit }
 
 // A unit that's off, and that nothing but its maximum holds back.
 pub fn nimble() -> Unit {
@@ -26,4 +28,36 @@ fn activity(word: Str) -> Activity {
   if word == "-" { return :off }
   if word == "w" { return :warming }
   :running(word.to_int() else panic("not an output"))
+}
+
+// A station with small, odd figures, such as no ramp at all or a cold start that's the quicker one.
+pub fn odd_station(seed: Int, unit_count: Size, hour_count: Size) -> Station {
+  var rng = random.new(seed), fleet = List<Unit>(), demand = List<units.Megawatts>()
+  for _ in 0..unit_count { fleet.push(odd_unit(edit rng)) }
+  peak = rng.between(1, fleet.sum(unit => unit.max_output) + 1)
+  for _ in 0..hour_count { demand.push(rng.between(0, peak)) }
+  Station { fleet, demand }
+}
+
+fn odd_unit(edit rng: random.Rng) -> Unit {
+  min_output = rng.between(0, 2)
+  max_output = min_output + rng.between(0, 4)
+  Unit {
+    name: "Odd",
+    min_output,
+    max_output,
+    ramp: rng.between(0, 4),
+    min_on: rng.between(0, 3),
+    min_off: rng.between(0, 2),
+    energy_cost: rng.between(0, 9),
+    running_cost: rng.between(0, 9),
+    hot_start: Start { cost: rng.between(0, 9), warm_up: rng.between(0, 1) },
+    cold_start: Start { cost: rng.between(0, 20), warm_up: rng.between(0, 2) },
+    cold_after: rng.between(0, 4),
+    state: match rng.below(5) {
+      0 | 1 => State.off(rng.between(0, 4))
+      2 => State.warming(rng.between(0, 2))
+      else => State.running(rng.between(0, 3), rng.between(min_output, max_output))
+    },
+  }
 }
