@@ -1,0 +1,108 @@
+// The sheet for the next shift.
+import unicode
+import ./hours { Hour }
+import ./input { Money }
+import ./plans { Action, Plan }
+import ./units { Activity, Unit }
+
+// `labels` has the name of each hour.
+pub fn render(plan: Plan, labels: [Text]) -> Text {
+  require labels.size == plan.station.demand.size
+
+  all_hours = plan.all_hours()
+  sections = [
+    "Hourly sheet, in MW\n" + hourly_table(plan, labels),
+    section("Orders", order_rows(plan, labels)),
+    section("Hours that aren't covered", hour_notes(all_hours, labels, shortfall_note)),
+    section("Hours with a surplus", hour_notes(all_hours, labels, surplus_note)),
+    section("Hours that aren't secure", hour_notes(all_hours, labels, security_note)),
+    cost_table(plan),
+  ]
+
+  sections.join("\n")
+}
+
+fn section(title: Str, rows: [List<Text>]) -> Text {
+  if rows.is_empty() { "{title}: none\n" } else { "{title}\n" + unicode.format_table(rows, []) }
+}
+
+fn hourly_table(plan: Plan, labels: [Text]) -> Text {
+  var header: List<Text> = ["Hour", "Demand"]
+  header.append(plan.station.fleet.map(unit => unit.name))
+  header.append(["Output", "Short", "Surplus", "Secure"])
+
+  var alignments = List.filled(header.size, unicode.Align.right), rows: List<List<Text>> = [header]
+  alignments[0] = :left
+  for at, hour in plan.all_hours() {
+    balance = hour.balance
+    var row: List<Text> = [labels[at], "{balance.demand}"]
+    row.append(plan.activities(at).map(activity_text))
+    row.append(["{balance.output}", "{balance.shortfall}", "{balance.surplus}"])
+    row.push(if hour.is_secure { "yes" } else { "NO" })
+    rows.push(row)
+  }
+
+  unicode.format_table(rows, alignments)
+}
+
+fn activity_text(activity: Activity) -> Text {
+  match activity {
+    :off => "-"
+    :warming => "warm"
+    :running(output) => "{output}"
+  }
+}
+
+fn order_rows(plan: Plan, labels: [Text]) -> List<List<Text>> {
+  var by_hour = List.filled(labels.size, List<List<Text>>())
+  for at, unit in plan.station.fleet {
+    for order in plan.orders(at) {
+      by_hour[order.hour].push([labels[order.hour], unit.name, action_text(unit, order.action)])
+    }
+  }
+
+  by_hour.flat_map(rows => rows)
+}
+
+fn action_text(unit: Unit, action: Action) -> Text {
+  :start(heat) = action else return "stop"
+  warm_up = unit.start(heat).warm_up
+  "{heat.name} start, " + if warm_up == 0 { "on at once" } else { "on in {warm_up} h" }
+}
+
+fn hour_notes(all_hours: [Hour], labels: [Text], note: fn(Hour) -> Text?) -> List<List<Text>> {
+  var rows = List<List<Text>>()
+  for at, hour in all_hours {
+    if note(hour) is some(text) { rows.push([labels[at], text]) }
+  }
+
+  rows
+}
+
+fn shortfall_note(hour: Hour) -> Text? {
+  if hour.balance.shortfall > 0 { "{hour.balance.shortfall} MW short" } else { none }
+}
+
+fn surplus_note(hour: Hour) -> Text? {
+  if hour.balance.surplus > 0 { "{hour.balance.surplus} MW over demand" } else { none }
+}
+
+fn security_note(hour: Hour) -> Text? {
+  if hour.is_secure { return none }
+  if hour.trip.missing_reserve() == 0 { return "demand isn't met" }
+  "a trip could lose {hour.trip.lost} MW, and the other units can add {hour.trip.cover}"
+}
+
+fn cost_table(plan: Plan) -> Text {
+  cost = plan.cost()
+  rows: List<List<Text>> = [
+    ["Fuel for output", money(cost.energy)],
+    ["Hours of running", money(cost.running)],
+    ["Starts", money(cost.starts)],
+    ["Total cost", money(cost.total())],
+  ]
+
+  unicode.format_table(rows, [:left, :right])
+}
+
+fn money(cents: Int) -> Text { Money.units(cents).text().with_commas() }

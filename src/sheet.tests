@@ -1,0 +1,39 @@
+import ./plans { Station }
+import ./samples { nimble, schedule }
+import ./units { Start }
+
+test "the sheet shows each hour, the orders, the trouble and the cost" {
+  coal = Unit { ..nimble(), name: "Coal", running_cost: 150, state: :running(1, 50) }
+  gas = Unit { ..nimble(), name: "Gas", cold_start: Start { cost: 9900, warm_up: 1 } }
+  station = Station { fleet: [coal, gas], demand: [50, 60, 70, 10] }
+  plan = Plan.of(station, [schedule("50 40 40 -"), schedule("w 20 20 15")]) else panic("allowed")
+  expect render(plan, ["1", "2", "3", "4"]) == """
+    Hourly sheet, in MW
+    Hour  Demand  Coal   Gas  Output  Short  Surplus  Secure
+    1         50    50  warm      50      0        0      NO
+    2         60    40    20      60      0        0     yes
+    3         70    40    20      60     10        0      NO
+    4         10     -    15      10      0        5      NO
+
+    Orders
+    1  Gas   cold start, on in 1 h
+    4  Coal  stop
+
+    Hours that aren't covered
+    3  10 MW short
+
+    Hours with a surplus
+    4  5 MW over demand
+
+    Hours that aren't secure
+    1  a trip could lose 50 MW, and the other units can add 0
+    3  demand isn't met
+    4  a trip could lose 15 MW, and the other units can add 0
+
+    Fuel for output   1,850.00
+    Hours of running      4.50
+    Starts               99.00
+    Total cost        1,953.50
+
+    """
+}
