@@ -1,1 +1,62 @@
-fn main() {}
+// generators UNITS FORECAST
+//
+// Reads the two files, finds a plan and prints its sheet. No other module uses a port.
+import cli
+import io
+import system
+import ./input
+import ./merit_order
+import ./plans { Station }
+import ./sheet
+
+// Decides which generating units run each hour, and prints the sheet for the next shift.
+data Options {
+  units: cli.File,     // a CSV file with a row for each unit
+  forecast: cli.File,  // a CSV file with a row for each hour
+}
+
+Options is cli.Cli { units as "UNITS", forecast as "FORECAST" }
+
+table Outcome | exit_code: u8 {
+  covered     | 0
+  not_covered | 1
+  bad_input   | 2
+  lost_output | 3
+}
+
+data Failure { outcome: Outcome, message: Text }
+
+fn load<T: Owned>(file: cli.File, parse: fn(Str) -> T fails input.Invalid) -> T {
+  text = io.read_text(file.path()) catch e {
+    fail Failure { outcome: :bad_input, message: "{e.unquoted()}" }
+  }
+
+  parse(text) catch e {
+    fail Failure { outcome: :bad_input, message: "{file.text()}: {e.message}" }
+  }
+}
+
+fn run(options: Options) -> Outcome {
+  fleet = load(options.units, input.read_fleet)
+  forecast = load(options.forecast, input.read_forecast)
+  station = Station { fleet, demand: forecast.demand }
+  if not station.can_be_priced() {
+    fail Failure { outcome: :bad_input, message: "the costs are too large to add up" }
+  }
+
+  plan = merit_order.quick_plan(station)
+  io.with_stdout(add => add(sheet.render(plan, forecast.labels))) catch e {
+    fail Failure { outcome: :lost_output, message: "the sheet is incomplete: {e.text()}" }
+  }
+
+  if plan.amount(:shortfall) == 0 { :covered } else { :not_covered }
+}
+
+fn main() -> u8 {
+  options = cli.read<Options>("generators") catch e { return cli.report(e) }
+  outcome = run(options) catch e {
+    return io.report(e.outcome.exit_code, "generators: {system.unquoted_line(e.message)}")
+  }
+
+  outcome.exit_code
+}

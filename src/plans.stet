@@ -5,6 +5,16 @@ import ./units { Activity, Heat, Megawatts, Unit }
 // `demand` has one figure for each hour.
 pub data Station { fleet: List<Unit>, demand: List<Megawatts> }
 
+// Whether even the dearest plan's cost, in cents, fits in an Int.
+pub fn Station.can_be_priced(self) -> Bool {
+  dearest_hour = @fleet.sum(unit => {
+    starts = unit.hot_start.cost + unit.cold_start.cost
+    i128(unit.max_output * unit.energy_cost + unit.running_cost + starts)
+  })
+
+  dearest_hour <= i128(Int.max_value() / max(@demand.size, 1))
+}
+
 // `schedules` has a list for each unit, with an activity for each hour.
 pub type Plan { pub readonly station: Station, pub readonly schedules: List<List<Activity>> }
 
