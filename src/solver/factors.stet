@@ -13,6 +13,8 @@ pub type Factors { steps: List<Step> = [], entries: List<Entry> = [] }
 const negligible = 1e-13
 const least_pivot = 1e-10
 
+pub fn Factors.identity() -> Factors { Factors {} }
+
 // A measure of the work in one solve.
 pub fn Factors.size(self) -> Int { @steps.size + @entries.size }
 
