@@ -1,0 +1,290 @@
+// The station's rules and aims, as an integer program.
+//
+// Nothing here is trusted to keep a rule: a solution only becomes a Plan by passing Plan.of.
+import ./hours
+import ./plans { Aim, Plan, Station }
+import ./solver/programs { Constraint, Program, Term, Variable }
+import ./units { Activity, Heat, Unit }
+
+// The variables of one unit in one hour. All but `extra` and `spare` are 0 or 1.
+pub data Slot {
+  running: Size,
+  hot_start: Size,
+  cold_start: Size,
+  stop: Size,
+  extra: Size,  // the output above the unit's minimum
+  spare: Size,
+}
+
+// The variables of one hour. `cover` is all of the spare capacity, with any that's missing.
+pub data Totals { shortfall: Size, surplus: Size, missing_reserve: Size, cover: Size }
+
+// `values` is the solution that stands for the plan which the model was made from.
+pub type Model {
+  pub readonly station: Station,
+  pub readonly program: Program = Program {},
+  pub readonly values: List<Int> = [],
+  pub readonly slots: List<List<Slot>> = [],  // by unit, and then by hour
+  pub readonly totals: List<Totals> = [],
+}
+
+// Which units run settles nearly all else, so the search decides that first.
+type Rank = running | start | total | output | spare
+
+// A variable that's always 1, for a constraint's constant terms.
+const one = 0
+
+pub fn Model.of(plan: Plan) -> Model {
+  var model = Model { station: plan.station }
+  _ = model.add_variable(1, 1, 1, :running)
+  for at, unit in plan.station.fleet {
+    slots = model.add_slots(unit, plan.schedules[at], plan.orders(at))
+    for hour in 0..slots.size {
+      model.add_timing_rules(unit, slots, hour)
+      model.add_output_rules(unit, slots, hour)
+    }
+
+    model.slots.push(slots)
+  }
+
+  for hour in 0..plan.station.demand.size { model.add_hour(hour, plan.hour(hour)) }
+  model
+}
+
+fn Model.add_variable(edit self, low: Int, high: Int, value: Int, rank: Rank) -> Size {
+  @program.variables.push(Variable { low, high, rank: Int(rank) })
+  @values.push(value)
+  @values.size - 1
+}
+
+fn times(coefficient: Int, variable: Size) -> List<Term> { [Term { coefficient, variable }] }
+
+fn scaled(factor: Int, terms: [Term]) -> List<Term> {
+  terms.map(term => Term { ..term, coefficient: factor * term.coefficient })
+}
+
+fn Model.at_most(edit self, left: [Term], right: [Term], is_exact: Bool = false) {
+  all_terms = left + scaled(-1, right)
+  terms = all_terms.filter(term => term.variable != one)
+  limit = -all_terms.filter(term => term.variable == one).sum(term => term.coefficient)
+  @program.constraints.push(Constraint { terms, limit, is_exact })
+}
+
+fn span(unit: Unit) -> Int { unit.max_output - unit.min_output }
+
+fn Model.add_slots(
+  edit self,
+  unit: Unit,
+  schedule: [Activity],
+  orders: [plans.Order],
+) -> List<Slot> {
+  var slots = List<Slot>()
+  for hour, activity in schedule {
+    action = orders.first_where(order => order.hour == hour)?.action
+    is_running = activity is :running(_)
+    must_run = unit.state is :running(hours_on, _) and hours_on + hour < unit.min_on
+    may_start = not (unit.state is :off(hours_off) and hours_off + hour < unit.min_off)
+
+    // A start that would give no power within the forecast is of no use.
+    may_start_hot = may_start and hour + unit.hot_start.warm_up < schedule.size
+    may_start_cold = may_start and hour + unit.cold_start.warm_up < schedule.size
+    extra = if is_running { activity.output() - unit.min_output } else { 0 }
+    slots.push(Slot {
+      running: @add_variable(Int(must_run), 1, Int(is_running), :running),
+      hot_start: @add_variable(0, Int(may_start_hot), Int(action == :start(:hot)), :start),
+      cold_start: @add_variable(0, Int(may_start_cold), Int(action == :start(:cold)), :start),
+      stop: @add_variable(0, 1, Int(action == :stop), :start),
+      extra: @add_variable(0, span(unit), extra, :output),
+      spare: @add_variable(0, min(span(unit), unit.ramp), hours.spare(unit, activity), :spare),
+    })
+  }
+
+  slots
+}
+
+// The slots from `first` to `last`, as far as the forecast has them.
+fn between(slots: [Slot], first: Int, last: Int) -> [Slot] {
+  end = max(last + 1, 0)
+  slots[first.clamp(0, end)..end]
+}
+
+fn Slot.start(self, heat: Heat) -> Size {
+  if heat is :hot { @hot_start } else { @cold_start }
+}
+
+// How many times the unit comes on in the hours from `first` to `last`.
+fn arrivals(unit: Unit, slots: [Slot], first: Int, last: Int) -> List<Term> {
+  var terms = List<Term>()
+  for heat in Heat.all {
+    warm_up = unit.start(heat).warm_up
+    for slot in between(slots, first - warm_up, last - warm_up) {
+      terms += times(1, slot.start(heat))
+    }
+  }
+
+  if unit.state is :warming(hours_left) and first <= hours_left <= last { terms += times(1, one) }
+  terms
+}
+
+fn warming(unit: Unit, slots: [Slot], hour: Size) -> List<Term> {
+  var terms = List<Term>()
+  for heat in Heat.all {
+    first = hour - unit.start(heat).warm_up + 1
+    for slot in between(slots, first, hour) { terms += times(1, slot.start(heat)) }
+  }
+
+  if unit.state is :warming(hours_left) and hour < hours_left { terms += times(1, one) }
+  terms
+}
+
+fn stops(slots: [Slot], first: Int, last: Int) -> List<Term> {
+  between(slots, first, last).map(slot => Term { coefficient: 1, variable: slot.stop })
+}
+
+fn running_before(unit: Unit, slots: [Slot], hour: Size) -> List<Term> {
+  if hour > 0 { return times(1, slots[hour - 1].running) }
+  times(Int(unit.state is :running(_, _)), one)
+}
+
+fn extra_before(unit: Unit, slots: [Slot], hour: Size) -> List<Term> {
+  if hour > 0 { return times(1, slots[hour - 1].extra) }
+  if unit.state is :running(_, output) { times(output - unit.min_output, one) } else { [] }
+}
+
+fn Model.add_timing_rules(edit self, unit: Unit, slots: [Slot], hour: Size) {
+  slot = slots[hour]
+  running = times(1, slot.running)
+  (min_on, min_off) = (max(unit.min_on, 1), max(unit.min_off, 1))
+  before = running_before(unit, slots, hour)
+  @at_most(
+    running + times(1, slot.stop),
+    before + arrivals(unit, slots, hour, hour),
+    is_exact: true,
+  )
+
+  // A unit that came on lately is running, and one that stopped lately isn't running or warming.
+  @at_most(arrivals(unit, slots, hour - min_on + 1, hour), running)
+  resting = stops(slots, hour - min_off + 1, hour)
+  @at_most(running + warming(unit, slots, hour) + resting, times(1, one))
+
+  // A start is hot if the unit stopped recently enough, and otherwise cold.
+  var recent = stops(slots, hour - unit.cold_after + 1, hour - min_off)
+  if unit.state is :off(hours_off) and unit.heat_after(hours_off + hour) is :hot {
+    recent += times(1, one)
+  }
+
+  @at_most(times(1, slot.hot_start), recent)
+  @at_most(recent + times(recent.size, slot.cold_start), times(recent.size, one))
+}
+
+// These are worded to be tight when a unit is partly on, which is what keeps the search short.
+fn Model.add_output_rules(edit self, unit: Unit, slots: [Slot], hour: Size) {
+  slot = slots[hour]
+  ramp = min(unit.ramp, span(unit))
+  edge = min(unit.edge_output() - unit.min_output, span(unit))
+  arrival = arrivals(unit, slots, hour, hour)
+  extra = times(1, slot.extra)
+
+  // Whether this is the first or the last hour of a run. A run of one hour is both, but counts
+  // once.
+  var at_edge = copy arrival
+  if unit.min_on > 1 and hour + 1 < slots.size { at_edge += times(1, slots[hour + 1].stop) }
+
+  capacity = times(span(unit), slot.running)
+  @at_most(
+    extra + times(1, slot.spare) + scaled(max(span(unit) - edge - ramp, 0), at_edge),
+    capacity,
+  )
+  if ramp < span(unit) { @at_most(times(1, slot.spare), times(ramp, slot.running)) }
+  if edge == span(unit) { return }
+
+  before = extra_before(unit, slots, hour)
+  @at_most(extra + scaled(span(unit) - edge, at_edge), capacity)
+  @at_most(extra + scaled(ramp - edge, arrival), before + times(ramp, slot.running))
+  @at_most(
+    before + times(ramp - edge, slot.stop),
+    extra + scaled(ramp, running_before(unit, slots, hour)),
+  )
+}
+
+fn output(unit: Unit, slot: Slot) -> List<Term> {
+  times(unit.min_output, slot.running) + times(1, slot.extra)
+}
+
+fn Model.add_hour(edit self, hour: Size, planned: hours.Hour) {
+  demand = planned.balance.demand
+  capacity = @station.fleet.sum(unit => unit.max_output)
+  largest = @station.fleet.map(unit => unit.max_output).max() else 0
+  missing = planned.trip.missing_reserve()
+  planned_spare = @slots.sum(slots => @values[slots[hour].spare])
+  totals = Totals {
+    shortfall: @add_variable(0, demand, planned.balance.shortfall, :total),
+    surplus: @add_variable(0, max(capacity - demand, 0), planned.balance.surplus, :total),
+    missing_reserve: @add_variable(0, largest, missing, :total),
+    cover: @add_variable(0, largest, min(planned_spare + missing, largest), :total),
+  }
+
+  var supply = times(1, totals.shortfall), reserve = times(1, totals.missing_reserve)
+  for at, unit in copy @station.fleet {
+    slot = @slots[at][hour]
+    supply += output(unit, slot)
+    reserve += times(1, slot.spare)
+
+    // A trip loses both the unit's output and its own spare capacity.
+    @at_most(output(unit, slot) + times(1, slot.spare), times(1, totals.cover))
+  }
+
+  @at_most(supply, times(demand, one) + times(1, totals.surplus), is_exact: true)
+  @at_most(times(1, totals.cover), reserve)
+  @totals.push(totals)
+}
+
+// The terms that add up to a plan's amount of `aim`.
+pub fn Model.amount(self, aim: Aim) -> List<Term> {
+  match aim {
+    :shortfall => @totals.flat_map(totals => times(1, totals.shortfall))
+    :surplus => @totals.flat_map(totals => times(1, totals.surplus))
+    :missing_reserve => @totals.flat_map(totals => times(1, totals.missing_reserve))
+    :cost => @cost()
+  }
+}
+
+fn Model.cost(self) -> List<Term> {
+  var terms = List<Term>()
+  for at, unit in @station.fleet {
+    for slot in @slots[at] {
+      terms += times(unit.running_cost + unit.min_output * unit.energy_cost, slot.running)
+      terms += times(unit.energy_cost, slot.extra)
+      for heat in Heat.all { terms += times(unit.start(heat).cost, slot.start(heat)) }
+    }
+  }
+
+  terms
+}
+
+// The program that lessens `aim`, and gives up nothing of the aims that come before it.
+pub fn Model.program_for(self, aim: Aim) -> Program {
+  var program = Program { ..@program, objective: @amount(aim) }
+  for earlier in Aim.all[..Int(aim)] {
+    terms = @amount(earlier)
+    program.constraints.push(Constraint { terms, limit: programs.evaluate(terms, @values) })
+  }
+
+  program
+}
+
+// The plan that a solution stands for.
+pub fn Model.plan(self, values: [Int]) -> Plan {
+  var schedules = List<List<Activity>>()
+  for at, unit in @station.fleet {
+    schedules.push(List.filled_by(@totals.size, hour => activity(unit, @slots[at], hour, values)))
+  }
+
+  Plan.of(@station, schedules) else panic("the model allows only what the units can do")
+}
+
+fn activity(unit: Unit, slots: [Slot], hour: Size, values: [Int]) -> Activity {
+  slot = slots[hour]
+  if values[slot.running] == 1 { return :running(unit.min_output + values[slot.extra]) }
+  if programs.evaluate(warming(unit, slots, hour), values) > 0 { :warming } else { :off }
+}
