@@ -5,7 +5,7 @@ import cli
 import io
 import system
 import ./input
-import ./merit_order
+import ./search
 import ./plans { Station }
 import ./sheet
 
@@ -44,7 +44,7 @@ fn run(options: Options) -> Outcome {
     fail Failure { outcome: :bad_input, message: "the costs are too large to add up" }
   }
 
-  plan = merit_order.quick_plan(station)
+  plan = search.best_plan(station, 5_000_000_000).plan
   io.with_stdout(add => add(sheet.render(plan, forecast.labels))) catch e {
     fail Failure { outcome: :lost_output, message: "the sheet is incomplete: {e.text()}" }
   }

@@ -6,8 +6,13 @@ import ./simplex { Simplex }
 
 pub data Limits {
   work: Int,
-  // How much better a solution has to be, to be worth looking for.
-  tolerance: Int = 0,
+  // With this, the search ignores a solution that would gain less than one part in so many.
+  precision: Int? = none,
+}
+
+// How far above `objective` a solution may be, and still be close enough.
+pub fn tolerance(objective: Int, precision: Int?) -> Int {
+  if precision is some(parts) { objective.abs() / parts } else { 0 }
 }
 
 // No solution has an objective below `bound`.
@@ -19,7 +24,7 @@ pub fn minimize(take program: Program, start: [Int], limits: Limits) -> Answer {
 
   setup_work = 100 * (program.variables.size + program.constraints.size)
   reduction = program.reduce()
-  var search = Search.new(reduction.program, reduction.kept.map(at => start[at]), limits)
+  var search = Search.new(reduction, reduction.kept.map(at => start[at]), limits)
   bound = search.run()
 
   var values = copy start
@@ -42,6 +47,7 @@ type Average { sum: F64 = 0.0, count: Int = 0 }
 
 type Search {
   program: Program,
+  offset: Int,  // the part of the objective that the reduction took out
   limits: Limits,
   simplex: Simplex,
   best: List<Int>,
@@ -53,10 +59,12 @@ type Search {
   overall_rise: Average = Average {},
 }
 
-fn Search.new(program: Program, take start: List<Int>, limits: Limits) -> Search {
+fn Search.new(reduction: programs.Reduction, take start: List<Int>, limits: Limits) -> Search {
+  program = reduction.program
   root = Node { branches: [], bound: program.range(program.objective).0, estimate: 0.0 }
   Search {
     program,
+    offset: reduction.offset,
     limits,
     simplex: Simplex.new(program),
     best_objective: programs.evaluate(program.objective, start),
@@ -80,7 +88,9 @@ fn Search.run(edit self) -> Int {
 }
 
 // The highest objective that's still worth finding.
-fn Search.cutoff(self) -> Int { @best_objective - 1 - @limits.tolerance }
+fn Search.cutoff(self) -> Int {
+  @best_objective - 1 - tolerance(@best_objective + @offset, @limits.precision)
+}
 
 // Closes the node, or splits it in two and returns the half to visit next.
 fn Search.visit(edit self, node: Node) -> Node? {

@@ -10,7 +10,7 @@ test "it finds the least objective, and shows that it's the least" (seed: u32) {
 
 test "a search that's cut short has a solution, and a true bound" (seed: u32, work: u16) {
   (program, start) = small_program(seed)
-  answer = minimize(program, start, Limits { work: work % 4000, tolerance: seed % 3 })
+  answer = minimize(program, start, Limits { work: work % 4000, precision: 1 + seed % 30 })
   expect program.allows(answer.values)
   expect programs.evaluate(program.objective, answer.values)
     <= programs.evaluate(program.objective, start)

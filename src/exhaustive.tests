@@ -1,0 +1,98 @@
+// The best score that a small station can have, by trying everything. It's written from SPEC.md and
+// NOTES.md, and calls none of the program's code.
+import ./plans { Station }
+import ./units { Unit }
+
+// A unit that isn't running has been off for `hours`, unless it has a start to `wait` for.
+data Position { is_running: Bool = false, hours: Int = 0, output: Int = 0, wait: Int? = none }
+
+data Move { to: Position, cost: Int }
+
+fn first_position(unit: Unit) -> Position {
+  match unit.state {
+    :off(hours) => Position { hours }
+    :warming(left) => Position { wait: left }
+    :running(hours, output) => Position { is_running: true, hours, output }
+  }
+}
+
+fn runs(unit: Unit, hours: Int, low: Int, high: Int, start_cost: Int) -> List<Move> {
+  var moves = List<Move>()
+  for output in max(low, unit.min_output)..=min(high, unit.max_output) {
+    to = Position { is_running: true, hours: min(hours, unit.min_on), output }
+    moves.push(Move { to, cost: start_cost + unit.running_cost + output * unit.energy_cost })
+  }
+
+  moves
+}
+
+fn starts(unit: Unit, wait: Int, cost: Int) -> List<Move> {
+  if wait > 0 { return [Move { to: Position { wait: wait - 1 }, cost }] }
+  runs(unit, 1, 0, max(unit.ramp, unit.min_output), cost)
+}
+
+fn moves_from(unit: Unit, now: Position) -> List<Move> {
+  if now.wait is some(wait) { return starts(unit, wait, 0) }
+  if now.is_running {
+    var moves = runs(unit, now.hours + 1, now.output - unit.ramp, now.output + unit.ramp, 0)
+    if now.hours >= unit.min_on and (now.output <= unit.ramp or now.output == unit.min_output) {
+      moves.push(Move { to: Position { hours: 1 }, cost: 0 })
+    }
+
+    return moves
+  }
+
+  hours = min(now.hours + 1, max(unit.min_off, unit.cold_after))
+  var moves: List<Move> = [Move { to: Position { hours }, cost: 0 }]
+  start = if now.hours >= unit.cold_after { unit.cold_start } else { unit.hot_start }
+  if now.hours >= unit.min_off { moves += starts(unit, start.warm_up, start.cost) }
+  moves
+}
+
+fn missing_reserve(fleet: [Unit], positions: [Position]) -> Int {
+  var worst = 0
+  for tripped, position in positions {
+    var missing = position.output
+    for at, other in positions {
+      if at == tripped or not other.is_running { continue }
+      missing -= min(fleet[at].max_output, other.output + fleet[at].ramp) - other.output
+    }
+
+    worst = max(worst, missing)
+  }
+
+  worst
+}
+
+type Scores = Map<List<Position>, [Int; 4]>
+
+fn move_unit(scores: Scores, at: Size, unit: Unit) -> Scores {
+  var next = Map<List<Position>, [Int; 4]>()
+  for positions, score in scores {
+    for move in moves_from(unit, positions[at]) {
+      var moved = copy positions
+      moved[at] = move.to
+      total = [score[0], score[1], score[2], score[3] + move.cost]
+      edit best = next.get_or_insert(moved, total)
+      if total[..] < best[..] { best = total }
+    }
+  }
+
+  next
+}
+
+pub fn best_score(station: Station) -> List<Int> {
+  var scores = Map<List<Position>, [Int; 4]>()
+  scores[station.fleet.map(first_position)] = [0; 4]
+  for demand in station.demand {
+    for at, unit in station.fleet { scores = move_unit(scores, at, unit) }
+    for positions, edit score in scores {
+      generated = positions.sum(position => position.output)
+      score[0] += max(demand - generated, 0)
+      score[1] += max(generated - demand, 0)
+      score[2] += missing_reserve(station.fleet, positions)
+    }
+  }
+
+  scores.map((_, score) => copy score[..]).min() else panic("the units can always do something")
+}

@@ -1,0 +1,58 @@
+import ./exhaustive
+import ./samples { nimble, odd_station, schedule }
+import ./units { Start, Unit }
+
+const ample = 1_000_000_000
+
+fn best_schedules(fleet: List<Unit>, demand: List<units.Megawatts>) -> List<List<units.Activity>> {
+  best_plan(Station { fleet, demand }, ample).plan.schedules
+}
+
+test "a small station gets the best plan there is" (seed: u32) {
+  set_time_limit(120s)
+  station = odd_station(seed, 1 + seed % 3, 5)
+  finding = best_plan(station, ample)
+  expect finding.plan.score() == exhaustive.best_score(station)
+  expect finding.bounds == finding.plan.score()
+}
+
+test "a search that's cut short calls an aim settled only if it is" (seed: u32, work: u16) {
+  set_time_limit(120s)
+  station = odd_station(seed, 2, 5)
+  finding = best_plan(station, work)
+  best = exhaustive.best_score(station)
+  for aim in Aim.all {
+    expect finding.bounds[Int(aim)] <= best[Int(aim)]
+    if not finding.is_settled(aim) { break }
+    expect finding.plan.amount(aim) == best[Int(aim)]
+  }
+}
+
+test "a unit idles through the night only if a restart would cost more" {
+  // The day is cheap enough that one cent is more than the search's tolerance.
+  base = Unit { ..nimble(), energy_cost: 1, state: :running(9, 40) }
+  restart = each(299, 301)
+  evening = Unit {
+    ..base,
+    energy_cost: 2,
+    running_cost: 100,
+    cold_start: Start { cost: restart, warm_up: 0 },
+  }
+
+  expect best_schedules([base, evening], [40, 0, 0, 0, 40])[1]
+    == schedule(if restart < 300 { "0 - - - 0" } else { "0 0 0 0 0" })
+}
+
+test "a slow unit climbs early, in place of a cheaper one, to be ready for the peak" {
+  cheap = Unit { ..nimble(), state: :running(9, 50) }
+  slow = Unit { ..nimble(), ramp: 10, energy_cost: 9000, state: :running(9, 0) }
+  expect best_schedules([cheap, slow], [50, 50, 130])
+    == [schedule("40 30 100"), schedule("10 20 30")]
+}
+
+test "a surplus is made to avoid a shortfall, but not for reserve" {
+  unit = Unit { ..nimble(), min_output: 30 }
+  expect best_schedules([unit], [10]) == [schedule("30")]
+  expect best_schedules([unit, Unit { ..unit, energy_cost: 2000 }], [59, 60])
+    == [schedule("59 30"), schedule("- 30")]
+}
