@@ -11,9 +11,15 @@ import ./sheet
 
 // Decides which generating units run each hour, and prints the sheet for the next shift.
 data Options {
-  units: cli.File,     // a CSV file with a row for each unit
-  forecast: cli.File,  // a CSV file with a row for each hour
+  units: cli.File,      // a CSV file with a row for each unit
+  forecast: cli.File,   // a CSV file with a row for each hour
+  effort: Effort = 10,  // how long to search, roughly in seconds for each aim that's hard to settle
 }
+
+type Effort = Int where 1 <= it <= 1_000_000
+
+// About a second's work, on the machine where it was measured.
+const work_per_effort = 1_000_000_000
 
 Options is cli.Cli { units as "UNITS", forecast as "FORECAST" }
 
@@ -44,12 +50,12 @@ fn run(options: Options) -> Outcome {
     fail Failure { outcome: :bad_input, message: "the costs are too large to add up" }
   }
 
-  plan = search.best_plan(station, 5_000_000_000).plan
-  io.with_stdout(add => add(sheet.render(plan, forecast.labels))) catch e {
+  finding = search.best_plan(station, options.effort * work_per_effort)
+  io.with_stdout(add => add(sheet.render(finding, forecast.labels))) catch e {
     fail Failure { outcome: :lost_output, message: "the sheet is incomplete: {e.text()}" }
   }
 
-  if plan.amount(:shortfall) == 0 { :covered } else { :not_covered }
+  if finding.plan.amount(:shortfall) == 0 { :covered } else { :not_covered }
 }
 
 fn main() -> u8 {

@@ -31,6 +31,7 @@ test "an hour that isn't covered is listed, and exits with 1" with scenarios {
     result = run_command("units forecast")
     expect result.exit_code == 1
     expect result.stdout.contains("\nHours that aren't covered\n2  1 MW short\n")
+    expect result.stdout.contains("\nThe shortfall of 1 MWh is unavoidable.\n")
   })
 }
 
@@ -44,6 +45,7 @@ test "bad input names its file, prints no sheet and exits with 2" with scenarios
     expect run_command("units forecast")
       == refusal("units: line 4: an earlier unit has the same name")
     expect run_command("units").exit_code == 2
+    expect run_command("units forecast --effort 0").stderr.contains("--effort")
   })
 }
 

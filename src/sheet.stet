@@ -2,13 +2,15 @@
 import unicode
 import ./hours { Hour }
 import ./input { Money }
-import ./plans { Action, Plan }
+import ./plans { Action, Aim, Plan }
+import ./search { Finding }
 import ./units { Activity, Unit }
 
 // `labels` has the name of each hour.
-pub fn render(plan: Plan, labels: [Text]) -> Text {
-  require labels.size == plan.station.demand.size
+pub fn render(finding: Finding, labels: [Text]) -> Text {
+  require labels.size == finding.plan.station.demand.size
 
+  plan = finding.plan
   all_hours = plan.all_hours()
   sections = [
     "Hourly sheet, in MW\n" + hourly_table(plan, labels),
@@ -17,6 +19,7 @@ pub fn render(plan: Plan, labels: [Text]) -> Text {
     section("Hours with a surplus", hour_notes(all_hours, labels, surplus_note)),
     section("Hours that aren't secure", hour_notes(all_hours, labels, security_note)),
     cost_table(plan),
+    verdicts(finding),
   ]
 
   sections.join("\n")
@@ -106,3 +109,42 @@ fn cost_table(plan: Plan) -> Text {
 }
 
 fn money(cents: Int) -> Text { Money.units(cents).text().with_commas() }
+
+table noun(aim: Aim) -> Str {
+  :shortfall       => "shortfall"
+  :surplus         => "surplus"
+  :missing_reserve => "missing reserve"
+  :cost            => "cost"
+}
+
+table proviso(aim: Aim) -> Str {
+  :shortfall or :cost => ""
+  :surplus            => " without more shortfall"
+  :missing_reserve    => " without more shortfall or surplus"
+}
+
+// Says how much better a plan could be, on each aim that isn't fully met.
+fn verdicts(finding: Finding) -> Text {
+  var text = ""
+  for aim in Aim.all {
+    if finding.plan.amount(aim) > 0 { text.add(verdict(finding, aim) + "\n") }
+  }
+
+  text
+}
+
+fn verdict(finding: Finding, aim: Aim) -> Text {
+  amount = finding.plan.amount(aim)
+  subject = "The {noun(aim)} of {amount_text(aim, amount)}"
+  if not finding.is_settled(aim) {
+    bound = amount_text(aim, finding.bounds[Int(aim)])
+    return "{subject} might be cut, but not below {bound}. A higher --effort searches longer."
+  }
+
+  if aim is :cost { return "{subject} is within 0.01% of the least possible." }
+  "{subject} is unavoidable{proviso(aim)}."
+}
+
+fn amount_text(aim: Aim, amount: Int) -> Text {
+  if aim is :cost { money(amount) } else { "{amount.with_commas()} MWh" }
+}

@@ -7,7 +7,7 @@ test "the sheet shows each hour, the orders, the trouble and the cost" {
   gas = Unit { ..nimble(), name: "Gas", cold_start: Start { cost: 9900, warm_up: 1 } }
   station = Station { fleet: [coal, gas], demand: [50, 60, 70, 10] }
   plan = Plan.of(station, [schedule("50 40 40 -"), schedule("w 20 20 15")]) else panic("allowed")
-  expect render(plan, ["1", "2", "3", "4"]) == """
+  expect render(Finding { plan, bounds: [10, 5, 60, 195_340] }, ["1", "2", "3", "4"]) == """
     Hourly sheet, in MW
     Hour  Demand  Coal   Gas  Output  Short  Surplus  Secure
     1         50    50  warm      50      0        0      NO
@@ -34,6 +34,11 @@ test "the sheet shows each hour, the orders, the trouble and the cost" {
     Hours of running      4.50
     Starts               99.00
     Total cost        1,953.50
+
+    The shortfall of 10 MWh is unavoidable.
+    The surplus of 5 MWh is unavoidable without more shortfall.
+    The missing reserve of 65 MWh might be cut, but not below 60 MWh. A higher --effort searches longer.
+    The cost of 1,953.50 is within 0.01% of the least possible.
 
     """
 }
