@@ -77,28 +77,40 @@ fn Search.new(reduction: programs.Reduction, take start: List<Int>, limits: Limi
 
 // Dives from the most promising open node, again and again, and returns the bound that's left.
 fn Search.run(edit self) -> Int {
-  while @simplex.work < @limits.work and @open.pop(comes_first) is some(first) {
-    var node = first
-    while @visit(node) is some(child) { node = child }
-  }
+  while @simplex.work < @limits.work and @open.pop(comes_first) is some(node) { @dive(node) }
 
   var bound = min(@best_objective, @closed_bound)
   for node in @open.unordered() { bound = min(bound, node.bound) }
   bound
 }
 
+// Goes depth first until it finds a better solution, or has met too many dead ends.
+fn Search.dive(edit self, take first: Node) {
+  var stack: List<Node> = [first], dead_ends = 0
+  objective_before = @best_objective
+  while dead_ends < dead_ends_per_dive and @best_objective == objective_before {
+    halves = @visit(stack.pop() else break)
+    if halves.is_empty() { dead_ends += 1 }
+    stack.append(halves)
+  }
+
+  for node in take stack { @open.push(node, comes_first) }
+}
+
+const dead_ends_per_dive = 8
+
 // The highest objective that's still worth finding.
 fn Search.cutoff(self) -> Int {
   @best_objective - 1 - tolerance(@best_objective + @offset, @limits.precision)
 }
 
-// Closes the node, or splits it in two and returns the half to visit next.
-fn Search.visit(edit self, node: Node) -> Node? {
-  if node.bound > @cutoff() { return @close(node.bound) }
+// Closes the node, or returns its two halves, with the one to visit next at the end.
+fn Search.visit(edit self, node: Node) -> List<Node> {
+  if node.bound > @cutoff() or @simplex.work >= @limits.work { return @close(node.bound) }
 
   @move_to(node)
   outcome = @simplex.solve(F64(@cutoff()), @limits.work)
-  if outcome is :infeasible { return none }
+  if outcome is :infeasible { return [] }
 
   estimate = @simplex.lower_bound()
   bound = max(node.bound, estimate.ceil().to_int() else node.bound)
@@ -111,13 +123,12 @@ fn Search.visit(edit self, node: Node) -> Node? {
   }
 
   other = Branch { ..choice, side: if choice.side is :up { :down } else { :up } }
-  @open.push(Node { branches: node.branches + [other], bound, estimate }, comes_first)
-  Node { branches: node.branches + [choice], bound, estimate }
+  [other, choice].map(branch => Node { branches: node.branches + [branch], bound, estimate })
 }
 
-fn Search.close(edit self, bound: Int) -> Node? {
+fn Search.close(edit self, bound: Int) -> List<Node> {
   @closed_bound = min(@closed_bound, bound)
-  none
+  []
 }
 
 fn Search.move_to(edit self, node: Node) {
