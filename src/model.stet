@@ -273,6 +273,40 @@ pub fn Model.program_for(self, aim: Aim) -> Program {
   program
 }
 
+// Each weight is for one megawatt-hour, where the dearest unit's costs about `dearest_weight`.
+const dearest_weight = 1000
+
+table weight(aim: Aim) -> Int {
+  :shortfall       => 100_000_000
+  :surplus         => 3_000_000
+  :missing_reserve => 100_000
+  :cost            => 0
+}
+
+// The program for `aim`, with the later aims mixed into its objective. Its bounds mean nothing, but
+// it leads to good plans sooner, since the cost breaks the many ties between units.
+pub fn Model.blended_program(self, aim: Aim) -> Program {
+  if aim is :cost { return @program_for(aim) }
+  dearest = @station.fleet.map(price_of_one_hour).max() else 0
+  var objective = @cost().map(term => {
+    coefficient = term.coefficient.mul_div(dearest_weight, dearest + 1, :half_even)
+      else panic("that's at most the weight times a unit's output")
+    Term { ..term, coefficient }
+  })
+
+  for later in Aim.all[Int(aim)..Int(Aim.cost)] {
+    objective += scaled(weight(later), @amount(later))
+  }
+
+  Program { ..@program_for(aim), objective }
+}
+
+// What a megawatt-hour costs if the unit is started for one hour at full load.
+fn price_of_one_hour(unit: Unit) -> Int {
+  start_cost = max(unit.hot_start.cost, unit.cold_start.cost)
+  unit.energy_cost + (unit.running_cost + start_cost) / max(unit.max_output, 1)
+}
+
 // The plan that a solution stands for.
 pub fn Model.plan(self, values: [Int]) -> Plan {
   var schedules = List<List<Activity>>()

@@ -1,7 +1,9 @@
 // Looks for the best plan, one aim at a time.
+import random
 import ./merit_order
 import ./model { Model }
 import ./plans { Aim, Plan, Station }
+import ./regions
 import ./solver/branching { Limits }
 
 // `bounds` has a figure for each aim. No plan has less of that aim, unless it has more than `plan`
@@ -25,6 +27,11 @@ fn precision(aim: Aim) -> Int? {
 // `work` is what each aim may use, in the solver's own measure.
 pub fn best_plan(station: Station, work: Int) -> Finding {
   var plan = merit_order.quick_plan(station), bounds = List<Int>()
+  model = Model.of(plan)
+  rough = Limits { work: work / 2, precision: 30 }
+  answer = branching.minimize(model.blended_program(:shortfall), model.values, rough)
+  _ = keep_better(edit plan, model.plan(answer.values))
+
   for aim in Aim.all { bounds.push(settle(edit plan, aim, work)) }
   Finding { plan, bounds }
 }
@@ -32,16 +39,41 @@ pub fn best_plan(station: Station, work: Int) -> Finding {
 // Improves the plan on one aim, and returns that aim's bound.
 fn settle(edit plan: Plan, aim: Aim, work: Int) -> Int {
   if plan.amount(aim) == 0 { return 0 }
-  model = Model.of(plan)
-  answer = branching.minimize(model.program_for(aim), model.values, Limits {
-    work,
-    precision: precision(aim),
-  })
+  bound = search_whole(edit plan, aim, work / 8)
+  search_regions(edit plan, aim, bound, work / 2)
+  if is_close(plan, aim, bound) { return bound }
+  max(bound, search_whole(edit plan, aim, work / 8 * 3))
+}
 
-  keep_better(edit plan, model.plan(answer.values))
+fn search_whole(edit plan: Plan, aim: Aim, work: Int) -> Int {
+  model = Model.of(plan)
+  limits = Limits { work, precision: precision(aim) }
+  answer = branching.minimize(model.program_for(aim), model.values, limits)
+  _ = keep_better(edit plan, model.plan(answer.values))
   answer.bound
 }
 
-fn keep_better(edit plan: Plan, take other: Plan) {
-  if other.score() < plan.score() { plan = other }
+// Replans one region after another. They grow while they're quick to search, and shrink if not.
+fn search_regions(edit plan: Plan, aim: Aim, bound: Int, work: Int) {
+  var model = Model.of(plan), rng = random.new(1), work_left = work, size = first_region_size
+  limits = Limits { work: min(work, work_per_region), precision: 100_000 }
+  whole_size = plan.station.fleet.size * plan.station.demand.size
+  while work_left > 0 and size < whole_size and not is_close(plan, aim, bound) {
+    region = regions.choose(plan, aim, size, edit rng)
+    program = region.confine(model, model.blended_program(aim))
+    answer = branching.minimize(program, model.values, limits)
+    if keep_better(edit plan, model.plan(answer.values)) { model = Model.of(plan) }
+
+    work_left -= answer.work
+    size = if answer.is_finished { size + 1 + size / 16 } else { size - size / 8 }
+  }
+}
+
+const first_region_size = 48
+const work_per_region = 40_000_000
+
+fn keep_better(edit plan: Plan, take other: Plan) -> Bool {
+  is_better = other.score() < plan.score()
+  if is_better { plan = other }
+  is_better
 }

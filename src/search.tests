@@ -56,3 +56,14 @@ test "a surplus is made to avoid a shortfall, but not for reserve" {
   expect best_schedules([unit, Unit { ..unit, energy_cost: 2000 }], [59, 60])
     == [schedule("59 30"), schedule("- 30")]
 }
+
+test "regions alone can mend a plan" {
+  // The quick plan leaves the slow unit at 0, too low to reach any of the peaks.
+  cheap = Unit { ..nimble(), state: :running(9, 50) }
+  slow = Unit { ..nimble(), ramp: 10, energy_cost: 9000, state: :running(9, 0) }
+  demand = List.filled_by(100, hour => units.Megawatts(if hour % 25 == 9 { 130 } else { 50 }))
+  var plan = merit_order.quick_plan(Station { fleet: [cheap, slow], demand })
+  expect plan.amount(:shortfall) == 80
+  search_regions(edit plan, :shortfall, 0, ample)
+  expect plan.amount(:shortfall) == 0
+}

@@ -15,8 +15,8 @@ pub fn tolerance(objective: Int, precision: Int?) -> Int {
   if precision is some(parts) { objective.abs() / parts } else { 0 }
 }
 
-// No solution has an objective below `bound`.
-pub data Answer { values: List<Int>, bound: Int, work: Int }
+// No solution has an objective below `bound`. `is_finished` is false if the work ran out.
+pub data Answer { values: List<Int>, bound: Int, work: Int, is_finished: Bool }
 
 // Returns `start`, which has to be a solution, or a better one.
 pub fn minimize(take program: Program, start: [Int], limits: Limits) -> Answer {
@@ -29,7 +29,12 @@ pub fn minimize(take program: Program, start: [Int], limits: Limits) -> Answer {
 
   var values = copy start
   for at, original in reduction.kept { values[original] = search.best[at] }
-  Answer { values, bound: bound + reduction.offset, work: setup_work + search.simplex.work }
+  Answer {
+    values,
+    bound: bound + reduction.offset,
+    work: setup_work + search.simplex.work,
+    is_finished: search.simplex.work < limits.work,
+  }
 }
 
 type Side = down | up
