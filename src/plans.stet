@@ -17,6 +17,9 @@ pub fn Station.can_be_priced(self) -> Bool {
 
 // `schedules` has a list for each unit, with an activity for each hour.
 pub type Plan { pub readonly station: Station, pub readonly schedules: List<List<Activity>> }
+  claim @schedules.size == @station.fleet.size
+  claim every schedule in @schedules { schedule.size == @station.demand.size }
+  claim every at, schedule in @schedules { units.keeps_rules(@station.fleet[at], schedule) }
 
 // The only way to make a Plan. Returns none if a schedule is missing or breaks its unit's rules.
 pub fn Plan.of(station: Station, take schedules: List<List<Activity>>) -> Plan? {

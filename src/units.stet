@@ -1,4 +1,5 @@
 // Generating units, and what each may do from one hour to the next.
+part unit_rules
 
 // These ranges are far beyond any real station. They keep the sums from overflowing.
 pub type Megawatts = Int where 0 <= it <= 1_000_000
@@ -84,8 +85,15 @@ fn Unit.can_give(self, output: Int) -> Bool { @min_output <= output <= @max_outp
 
 // Whether the unit can do these things, one an hour, from its present state.
 pub fn Unit.can_follow(self, schedule: [Activity]) -> Bool {
+  claim if result { keeps_rules(self, schedule) }
+
   var state = @state
-  for activity in schedule { state = @next_state(state, activity) else return false }
+  for hour, activity in schedule {
+    invariant describes(state, self, schedule, hour)
+    invariant every past in 0..hour { keeps_rules_at(self, schedule, past) }
+
+    state = @next_state(state, activity) else return false
+  }
 
   true
 }
