@@ -5,10 +5,7 @@ import ./units { Activity, Megawatts, Unit }
 pub data Balance { demand: Int, output: Int, shortfall: Int, surplus: Int }
 
 pub fn balance(demand: Megawatts, activities: [Activity]) -> Balance {
-  claim result.demand == demand and result.output + result.shortfall == demand
-  claim result.output + result.surplus == activities.sum(activity => activity.output())
-  claim result.shortfall >= 0 and result.surplus >= 0
-  claim result.shortfall == 0 or result.surplus == 0
+  claim is_balanced(result, demand, activities)
 
   generated = activities.sum(activity => activity.output())
   output = min(generated, demand)
@@ -26,15 +23,25 @@ pub data Trip { lost: Int, cover: Int }
 pub fn Trip.missing_reserve(self) -> Int { max(@lost - @cover, 0) }
 
 // The worst trip is usually that of the largest output. But a unit takes its own spare capacity
-// with it, so a smaller one can be harder to replace.
+// with it, so a smaller one can be harder to replace. If every trip is covered, both figures are 0.
 pub fn worst_trip(fleet: [Unit], activities: [Activity]) -> Trip {
   require fleet.size == activities.size
+  claim (result.lost <= result.cover) == survives_any_trip(fleet, activities)
 
-  spares = List.filled_by(fleet.size, at => spare(fleet[at], activities[at]))
-  total_spare = spares.sum()
-  var worst = Trip { lost: 0, cover: total_spare }
+  var total_spare = 0
   for at, activity in activities {
-    trip = Trip { lost: activity.output(), cover: total_spare - spares[at] }
+    invariant total_spare
+      == range_list(0, at).sum(i => reach(fleet[i], activities[i])) - generation(activities[..at])
+
+    total_spare += spare(fleet[at], activity)
+  }
+
+  var worst = Trip { lost: 0, cover: 0 }
+  for at, activity in activities {
+    invariant (worst.lost <= worst.cover)
+      == every lost in 0..at { survives_trip(fleet, activities, lost) }
+
+    trip = Trip { lost: activity.output(), cover: total_spare - spare(fleet[at], activity) }
     if trip.lost - trip.cover > worst.lost - worst.cover { worst = trip }
   }
 
@@ -46,8 +53,41 @@ pub data Hour { balance: Balance, trip: Trip, is_secure: Bool }
 // `activities` has what each unit of the fleet does in this hour.
 pub fn assess(fleet: [Unit], demand: Megawatts, activities: [Activity]) -> Hour {
   require fleet.size == activities.size
+  claim is_balanced(result.balance, demand, activities)
+  claim result.is_secure
+    == (generation(activities) >= demand and survives_any_trip(fleet, activities))
 
   standing = balance(demand, activities)
   trip = worst_trip(fleet, activities)
   Hour { balance: standing, trip, is_secure: standing.shortfall == 0 and trip.lost <= trip.cover }
+}
+
+spec fn given(activity: Activity) -> Int {
+  if activity is :running(output) { output } else { 0 }
+}
+
+pub spec fn generation(activities: [Activity]) -> Int {
+  activities.sum(activity => given(activity))
+}
+
+pub spec fn is_balanced(standing: Balance, demand: Int, activities: [Activity]) -> Bool {
+  standing.demand == demand
+    and standing.output + standing.shortfall == demand
+    and standing.output + standing.surplus == generation(activities)
+    and min(standing.shortfall, standing.surplus) == 0
+}
+
+// The most that a unit could be giving an hour after a trip.
+spec fn reach(unit: Unit, activity: Activity) -> Int {
+  if activity is :running(output) { min(output + unit.ramp, unit.max_output) } else { 0 }
+}
+
+pub spec fn survives_any_trip(fleet: [Unit], activities: [Activity]) -> Bool {
+  every lost in 0..fleet.size { survives_trip(fleet, activities, lost) }
+}
+
+// Without this unit, the rest could give as much as all of them give now.
+spec fn survives_trip(fleet: [Unit], activities: [Activity], lost: Int) -> Bool {
+  total_reach = range_list(0, fleet.size).sum(i => reach(fleet[i], activities[i]))
+  total_reach - reach(fleet[lost], activities[lost]) >= generation(activities)
 }

@@ -38,6 +38,13 @@ pub fn Plan.activities(self, hour: Size) -> List<Activity> {
 }
 
 pub fn Plan.hour(self, hour: Size) -> Hour {
+  require hour < @station.demand.size
+  spec demand = @station.demand[hour]
+  spec column = @schedules.map(schedule => schedule[hour])
+  claim hours.is_balanced(result.balance, demand, column)
+  claim result.is_secure
+    == (result.balance.shortfall == 0 and hours.survives_any_trip(@station.fleet, column))
+
   hours.assess(@station.fleet, @station.demand[hour], @activities(hour))
 }
 
