@@ -67,3 +67,22 @@ test "regions alone can mend a plan" {
   search_regions(edit plan, :shortfall, 0, ample)
   expect plan.amount(:shortfall) == 0
 }
+
+fn expect_best_despite_huge_prices(seed: Int) {
+  var station = odd_station(seed, 3, 4)
+  station.fleet[0].energy_cost *= 1_000_000_000
+  station.fleet[1].cold_start.cost *= 1_000_000_000
+  finding = best_plan(station, ample)
+  (score, best) = (finding.plan.score(), exhaustive.best_score(station))
+  expect score[..3] == best[..3]
+  expect finding.bounds[3] <= best[3] and score[3] - best[3] <= score[3] / 10_000
+}
+
+test "prices that differ a billion times over don't mislead the search" (seed: u32) {
+  set_time_limit(120s)
+  expect_best_despite_huge_prices(seed)
+}
+
+test "a huge price that's never paid doesn't hide a saving of 20 cents" {
+  expect_best_despite_huge_prices(1310784)
+}

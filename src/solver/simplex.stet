@@ -108,11 +108,12 @@ fn Simplex.set_costs(edit self, program: Program) {
   }
 
   // Together the nudges stay well below 1, the objective's step, unless rounding would swallow
-  // them.
-  nudge = max(0.1 / F64(@scales.size + 1), 1e-9 * largest)
-  @dual_tolerance = nudge / 100.0
+  // them. A large cost gets a larger nudge of its own, so that it doesn't blur the small ones.
+  least_nudge = max(0.1 / F64(@scales.size + 1), 1e-14 * largest)
+  @dual_tolerance = least_nudge / 100.0
   var rng = random.new(1)
   for edit variable in @variables[@basis.size..] {
+    nudge = least_nudge + 1e-8 * variable.true_cost.abs()
     variable.cost = variable.true_cost + nudge * (1.0 + rng.float())
     variable.reduced_cost = variable.cost
   }
