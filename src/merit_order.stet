@@ -6,10 +6,18 @@ import ./units { Activity, State, Unit }
 // What a unit is to do in an hour, before the load is shared.
 type Duty = off | warming | running(low: Int, high: Int)
 
+// Capacity is no use if it can't ramp in time, so it may pay to run this much more, in percent.
+const margins = [0, 10, 20, 40, 80]
+
 pub fn quick_plan(station: Station) -> Plan {
+  candidates = margins.map(margin => plan_with_margin(station, margin))
+  candidates.min_by(plan => plan.score()) else panic("there's a plan for each margin")
+}
+
+fn plan_with_margin(station: Station, margin: Int) -> Plan {
   fleet = station.fleet
   cheapest_first = List.filled_by(fleet.size, at => at).sorted_by(at => full_load_price(fleet[at]))
-  wanted = wanted_hours(station, cheapest_first)
+  wanted = wanted_hours(station, margin, cheapest_first)
 
   var states = fleet.map(unit => unit.state)
   var schedules = List.filled(fleet.size, List<Activity>())
@@ -29,10 +37,10 @@ fn full_load_price(unit: Unit) -> Int {
 }
 
 // For each unit and hour, whether the cheaper units are too few to meet demand after a trip.
-fn wanted_hours(station: Station, cheapest_first: [Int]) -> List<List<Bool>> {
+fn wanted_hours(station: Station, margin: Int, cheapest_first: [Int]) -> List<List<Bool>> {
   var wanted = List.filled(station.fleet.size, List<Bool>()), capacity = 0, largest = 0
   for at in cheapest_first {
-    wanted[at] = station.demand.map(demand => capacity - largest < demand)
+    wanted[at] = station.demand.map(demand => capacity - largest < demand + demand * margin / 100)
     capacity += station.fleet[at].max_output
     largest = max(largest, station.fleet[at].max_output)
   }

@@ -13,6 +13,13 @@ test "a unit is started in time to warm up" {
     == [schedule("- w w 50")]
 }
 
+test "a dear unit is started if the cheap ones have the capacity but not the speed" {
+  slow = Unit { ..nimble(), ramp: 10, state: :running(9, 30) }
+  station = Station { fleet: [slow, slow, Unit { ..nimble(), energy_cost: 9000 }], demand: [95] }
+  expect plan_with_margin(station, 0).amount(:shortfall) == 15
+  expect quick_plan(station).schedules == [schedule("40"), schedule("40"), schedule("15")]
+}
+
 test "every station has a quick plan" (seed: u32) {
   expect quick_plan(odd_station(seed, 4, 12)).schedules.size == 4
 }
