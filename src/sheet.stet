@@ -141,7 +141,10 @@ fn verdict(finding: Finding, aim: Aim) -> Text {
     return "{subject} might be cut, but not below {bound}. A higher --effort searches longer."
   }
 
-  if aim is :cost { return "{subject} is within 0.01% of the least possible." }
+  if aim is :cost {
+    return "{subject} is within 0.01% of the least possible with as much cover."
+  }
+
   "{subject} is unavoidable{proviso(aim)}."
 }
 

@@ -38,7 +38,7 @@ test "the sheet shows each hour, the orders, the trouble and the cost" {
     The shortfall of 10 MWh is unavoidable.
     The surplus of 5 MWh is unavoidable without more shortfall.
     The missing reserve of 65 MWh might be cut, but not below 60 MWh. A higher --effort searches longer.
-    The cost of 1,953.50 is within 0.01% of the least possible.
+    The cost of 1,953.50 is within 0.01% of the least possible with as much cover.
 
     """
 }
