@@ -12,6 +12,7 @@ spec fn keeps_rules_at(unit: Unit, schedule: [Activity], hour: Int) -> Bool {
     and keeps_min_on(unit, schedule, hour)
     and keeps_min_off(unit, schedule, hour)
     and keeps_warm_up(unit, schedule, hour)
+    and sees_start_through(unit, schedule, hour)
 }
 
 spec fn keeps_range(unit: Unit, now: Activity) -> Bool {
@@ -48,6 +49,16 @@ spec fn keeps_warm_up(unit: Unit, schedule: [Activity], hour: Int) -> Bool {
     warmed == warm_up_needed(unit, schedule, hour - warmed)
   } else {
     true
+  }
+}
+
+// A start isn't called off, and a unit that's warm isn't held back.
+spec fn sees_start_through(unit: Unit, schedule: [Activity], hour: Int) -> Bool {
+  warmed = hours_warming(schedule, hour)
+  match schedule[hour] {
+    :off => previous(unit, schedule, hour) is not :warming
+    :warming => warmed < warm_up_needed(unit, schedule, hour - warmed)
+    :running(_) => true
   }
 }
 

@@ -85,7 +85,7 @@ fn Unit.can_give(self, output: Int) -> Bool { @min_output <= output <= @max_outp
 
 // Whether the unit can do these things, one an hour, from its present state.
 pub fn Unit.can_follow(self, schedule: [Activity]) -> Bool {
-  claim if result { keeps_rules(self, schedule) }
+  claim result == keeps_rules(self, schedule)
 
   var state = @state
   for hour, activity in schedule {

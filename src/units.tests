@@ -48,3 +48,8 @@ test "a unit that's warming already comes on when it's warm" {
   expect unit.can_follow(schedule("w w 5"))
   expect not unit.can_follow(schedule(each("w 5", "w w w", "w w -", "-")))
 }
+
+test "a start can't be called off, or held to the end of the schedule" {
+  unit = Unit { ..nimble(), cold_start: Start { cost: 0, warm_up: 2 } }
+  expect not unit.can_follow(schedule(each("w - w w 5", "w w - -", "w w w", "w w w w")))
+}
