@@ -13,6 +13,7 @@ spec fn keeps_rules_at(unit: Unit, schedule: [Activity], hour: Int) -> Bool {
     and keeps_min_off(unit, schedule, hour)
     and keeps_warm_up(unit, schedule, hour)
     and sees_start_through(unit, schedule, hour)
+    and starts_in_time(unit, schedule, hour)
 }
 
 spec fn keeps_range(unit: Unit, now: Activity) -> Bool {
@@ -59,6 +60,15 @@ spec fn sees_start_through(unit: Unit, schedule: [Activity], hour: Int) -> Bool 
     :off => previous(unit, schedule, hour) is not :warming
     :warming => warmed < warm_up_needed(unit, schedule, hour - warmed)
     :running(_) => true
+  }
+}
+
+// A start is only ordered if it gives power before the schedule ends.
+spec fn starts_in_time(unit: Unit, schedule: [Activity], hour: Int) -> Bool {
+  if previous(unit, schedule, hour) is :off and schedule[hour] is not :off {
+    hour + warm_up_needed(unit, schedule, hour) < schedule.size
+  } else {
+    true
   }
 }
 

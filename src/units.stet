@@ -83,7 +83,8 @@ fn Unit.after_warming(self, hours_left: Size, activity: Activity) -> State? {
 
 fn Unit.can_give(self, output: Int) -> Bool { @min_output <= output <= @max_output }
 
-// Whether the unit can do these things, one an hour, from its present state.
+// Whether the unit can do these things, one an hour, from its present state. A start that it's
+// ordered to make has to give power before they end.
 pub fn Unit.can_follow(self, schedule: [Activity]) -> Bool {
   claim result == keeps_rules(self, schedule)
 
@@ -92,7 +93,10 @@ pub fn Unit.can_follow(self, schedule: [Activity]) -> Bool {
     invariant describes(state, self, schedule, hour)
     invariant every past in 0..hour { keeps_rules_at(self, schedule, past) }
 
-    state = @next_state(state, activity) else return false
+    next = @next_state(state, activity) else return false
+    is_late = state is :off(_) and next is :warming(left) and hour + 1 + left >= schedule.size
+    if is_late { return false }
+    state = next
   }
 
   true

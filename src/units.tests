@@ -53,3 +53,10 @@ test "a start can't be called off, or held to the end of the schedule" {
   unit = Unit { ..nimble(), cold_start: Start { cost: 0, warm_up: 2 } }
   expect not unit.can_follow(schedule(each("w - w w 5", "w w - -", "w w w", "w w w w")))
 }
+
+test "a start that's ordered has to give power in time, unlike one that's under way" {
+  unit = Unit { ..nimble(), cold_start: Start { cost: 0, warm_up: 2 } }
+  expect unit.can_follow(schedule("- w w 5"))
+  expect not unit.can_follow(schedule(each("- - w w", "- - - w")))
+  expect Unit { ..unit, state: :warming(2) }.can_follow(schedule(each("w", "w w")))
+}
