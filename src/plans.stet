@@ -1,4 +1,6 @@
 // A plan for the whole forecast, which keeps every unit's rules, and what it costs.
+part order_rules
+
 import ./hours { Hour }
 import ./units { Activity, Heat, Megawatts, Unit }
 
@@ -57,9 +59,17 @@ pub type Action = start(Heat) | stop
 pub data Order { hour: Size, action: Action }
 
 pub fn Plan.orders(self, unit_index: Size) -> List<Order> {
+  require unit_index < @station.fleet.size
+  claim result
+    == orders_before(@station.fleet[unit_index], @schedules[unit_index], @station.demand.size)
+
   unit = @station.fleet[unit_index]
+  schedule = @schedules[unit_index]
   var orders = List<Order>(), state = unit.state
-  for hour, activity in @schedules[unit_index] {
+  for hour, activity in schedule {
+    invariant units.describes(state, unit, schedule, hour)
+    invariant orders == orders_before(unit, schedule, hour)
+
     if state is :off(hours_off) and activity is not :off {
       orders.push(Order { hour, action: :start(unit.heat_after(hours_off)) })
     }

@@ -79,7 +79,7 @@ spec fn warm_up_needed(unit: Unit, schedule: [Activity], hour: Int) -> Int {
   if is_cold { unit.cold_start.warm_up } else { unit.hot_start.warm_up }
 }
 
-spec fn previous(unit: Unit, schedule: [Activity], hour: Int) -> Activity {
+pub spec fn previous(unit: Unit, schedule: [Activity], hour: Int) -> Activity {
   if hour > 0 { return schedule[hour - 1] }
   match unit.state {
     :off(_) => :off
@@ -101,7 +101,7 @@ spec fn hours_on(unit: Unit, schedule: [Activity], hour: Int) -> Int {
   }
 }
 
-spec fn hours_off(unit: Unit, schedule: [Activity], hour: Int) -> Int {
+pub spec fn hours_off(unit: Unit, schedule: [Activity], hour: Int) -> Int {
   if hour <= 0 {
     return if unit.state is :off(hours) { hours } else { 0 }
   }
@@ -109,13 +109,13 @@ spec fn hours_off(unit: Unit, schedule: [Activity], hour: Int) -> Int {
   if schedule.get(hour - 1) is some(:off) { hours_off(unit, schedule, hour - 1) + 1 } else { 0 }
 }
 
-spec fn hours_warming(schedule: [Activity], hour: Int) -> Int {
+pub spec fn hours_warming(schedule: [Activity], hour: Int) -> Int {
   if hour <= 0 { return 0 }
   if schedule.get(hour - 1) is some(:warming) { hours_warming(schedule, hour - 1) + 1 } else { 0 }
 }
 
 // Whether `state` sums up the schedule before `hour`.
-spec fn describes(state: State, unit: Unit, schedule: [Activity], hour: Int) -> Bool {
+pub spec fn describes(state: State, unit: Unit, schedule: [Activity], hour: Int) -> Bool {
   before = previous(unit, schedule, hour)
   match state {
     :off(hours) => before is :off and hours == hours_off(unit, schedule, hour)

@@ -1,0 +1,44 @@
+// The orders that a unit's schedule calls for, for the proofs. They're read off the schedule, as
+// someone who's checking the sheet would, and use none of the code that steps through it.
+part of plans
+
+pub spec fn order_at(unit: Unit, schedule: [Activity], hour: Int) -> Action? {
+  now = schedule.get(hour) else return none
+  is_cold = units.hours_off(unit, schedule, hour) >= unit.cold_after
+  match (units.previous(unit, schedule, hour), now) {
+    (:running(_), :off) => Action.stop
+    (:off, :warming | :running(_)) => Action.start(if is_cold { :cold } else { :hot })
+    else => none
+  }
+}
+
+// All of the orders for the hours before `end`, the earliest first.
+pub spec fn orders_before(unit: Unit, schedule: [Activity], end: Size) -> [Order] {
+  if end == 0 { return [] }
+  earlier = orders_before(unit, schedule, end - 1)
+  action = order_at(unit, schedule, end - 1) else return earlier
+  earlier + [Order { hour: end - 1, action }]
+}
+
+// A shift that gives a start order, and waits for as long as the sheet says, gets power then and no
+// sooner.
+pub proof fn power_comes_when_promised(unit: Unit, schedule: [Activity], hour: Size, heat: Heat) {
+  require units.keeps_rules(unit, schedule)
+  require order_at(unit, schedule, hour) == :start(heat)
+
+  spec promised = hour + unit.start(heat).warm_up
+  claim promised < schedule.size and schedule[promised] is :running(_)
+  claim every waiting in hour..promised { schedule[waiting] is :warming }
+
+  warms_until_ready(unit, schedule, hour, heat, unit.start(heat).warm_up)
+}
+
+proof fn warms_until_ready(unit: Unit, schedule: [Activity], hour: Size, heat: Heat, waited: Size) {
+  require units.keeps_rules(unit, schedule)
+  require order_at(unit, schedule, hour) == :start(heat)
+  require waited <= unit.start(heat).warm_up
+  claim units.hours_warming(schedule, hour + waited) == waited
+  claim every waiting in hour..hour + waited { schedule[waiting] is :warming }
+
+  if waited > 0 { warms_until_ready(unit, schedule, hour, heat, waited - 1) }
+}
