@@ -1,5 +1,5 @@
 // A plan for the whole forecast, which keeps every unit's rules, and what it costs.
-part order_rules
+part plan_rules
 
 import ./hours { Hour }
 import ./units { Activity, Heat, Megawatts, Unit }
@@ -87,15 +87,30 @@ pub data Cost { energy: Int = 0, running: Int = 0, starts: Int = 0 }
 pub fn Cost.total(self) -> Int { @energy + @running + @starts }
 
 pub fn Plan.cost(self) -> Cost {
+  claim result.energy == fuel_bill(self, @station.fleet.size)
+  claim result.running == running_bill(self, @station.fleet.size)
+  claim result.starts == starts_bill(self, @station.fleet.size)
+
   var cost = Cost {}
   for at, unit in @station.fleet {
-    for activity in @schedules[at] {
+    invariant cost.energy == fuel_bill(self, at)
+    invariant cost.running == running_bill(self, at)
+    invariant cost.starts == starts_bill(self, at)
+
+    for hour, activity in @schedules[at] {
+      invariant cost.energy == fuel_bill(self, at) + fuel_charge(unit, @schedules[at][..hour])
+      invariant cost.running
+        == running_bill(self, at) + running_charge(unit, @schedules[at][..hour])
+
       :running(output) = activity else continue
       cost.energy += output * unit.energy_cost
       cost.running += unit.running_cost
     }
 
-    for order in @orders(at) {
+    orders = @orders(at)
+    for done, order in orders {
+      invariant cost.starts == starts_bill(self, at) + starts_charge(unit, orders[..done])
+
       if order.action is :start(heat) { cost.starts += unit.start(heat).cost }
     }
   }
@@ -108,6 +123,14 @@ pub type Aim = shortfall | surplus | missing_reserve | cost
 
 // In megawatt-hours, or for the cost, in cents.
 pub fn Plan.amount(self, aim: Aim) -> Int {
+  spec unit_count = @station.fleet.size
+  claim if aim is :cost {
+    result
+      == fuel_bill(self, unit_count)
+        + running_bill(self, unit_count)
+        + starts_bill(self, unit_count)
+  }
+
   match aim {
     :shortfall => @all_hours().sum(hour => hour.balance.shortfall)
     :surplus => @all_hours().sum(hour => hour.balance.surplus)

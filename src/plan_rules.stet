@@ -1,5 +1,6 @@
-// The orders that a unit's schedule calls for, for the proofs. They're read off the schedule, as
-// someone who's checking the sheet would, and use none of the code that steps through it.
+// The orders that a plan calls for, and what it costs, for the proofs. They're read off the
+// schedules, as someone who's checking the sheet would, and use none of the code that works them
+// out.
 part of plans
 
 pub spec fn order_at(unit: Unit, schedule: [Activity], hour: Int) -> Action? {
@@ -41,4 +42,36 @@ proof fn warms_until_ready(unit: Unit, schedule: [Activity], hour: Size, heat: H
   claim every waiting in hour..hour + waited { schedule[waiting] is :warming }
 
   if waited > 0 { warms_until_ready(unit, schedule, hour, heat, waited - 1) }
+}
+
+// Each of these three is a line of the sheet's cost table, for the first `count` units.
+pub spec fn fuel_bill(plan: Plan, count: Int) -> Int {
+  range_list(0, count).sum(at => fuel_charge(plan.station.fleet[at], plan.schedules[at]))
+}
+
+pub spec fn running_bill(plan: Plan, count: Int) -> Int {
+  range_list(0, count).sum(at => running_charge(plan.station.fleet[at], plan.schedules[at]))
+}
+
+pub spec fn starts_bill(plan: Plan, count: Int) -> Int {
+  range_list(0, count).sum(at => {
+    unit = plan.station.fleet[at]
+    starts_charge(unit, orders_before(unit, plan.schedules[at], plan.station.demand.size))
+  })
+}
+
+spec fn fuel_charge(unit: Unit, schedule: [Activity]) -> Int {
+  schedule.sum(activity => if activity is :running(output) { output * unit.energy_cost } else { 0 })
+}
+
+spec fn running_charge(unit: Unit, schedule: [Activity]) -> Int {
+  schedule.sum(activity => if activity is :running(_) { unit.running_cost } else { 0 })
+}
+
+spec fn starts_charge(unit: Unit, orders: [Order]) -> Int {
+  orders.sum(order => match order.action {
+    :start(:hot) => unit.hot_start.cost
+    :start(:cold) => unit.cold_start.cost
+    :stop => 0
+  })
 }
