@@ -27,6 +27,7 @@ pub fn Trip.missing_reserve(self) -> Int { max(@lost - @cover, 0) }
 pub fn worst_trip(fleet: [Unit], activities: [Activity]) -> Trip {
   require fleet.size == activities.size
   claim (result.lost <= result.cover) == survives_any_trip(fleet, activities)
+  claim is_worst_trip(result, fleet, activities)
 
   var total_spare = 0
   for at, activity in activities {
@@ -40,8 +41,13 @@ pub fn worst_trip(fleet: [Unit], activities: [Activity]) -> Trip {
   for at, activity in activities {
     invariant (worst.lost <= worst.cover)
       == every lost in 0..at { survives_trip(fleet, activities, lost) }
+    invariant worst.lost - worst.cover == worst_gap(fleet, activities, at)
+    invariant worst == Trip { lost: 0, cover: 0 }
+      or (worst.lost > worst.cover
+        and any lost in 0..at { is_trip_of(worst, fleet, activities, lost) })
 
     trip = Trip { lost: activity.output(), cover: total_spare - spare(fleet[at], activity) }
+    proof cover_is_all_but_own(fleet, activities, at)
     if trip.lost - trip.cover > worst.lost - worst.cover { worst = trip }
   }
 
@@ -56,6 +62,7 @@ pub fn assess(fleet: [Unit], demand: Megawatts, activities: [Activity]) -> Hour 
   claim is_balanced(result.balance, demand, activities)
   claim result.is_secure
     == (generation(activities) >= demand and survives_any_trip(fleet, activities))
+  claim is_worst_trip(result.trip, fleet, activities)
 
   standing = balance(demand, activities)
   trip = worst_trip(fleet, activities)
@@ -90,4 +97,41 @@ pub spec fn survives_any_trip(fleet: [Unit], activities: [Activity]) -> Bool {
 spec fn survives_trip(fleet: [Unit], activities: [Activity], lost: Int) -> Bool {
   total_reach = range_list(0, fleet.size).sum(i => reach(fleet[i], activities[i]))
   total_reach - reach(fleet[lost], activities[lost]) >= generation(activities)
+}
+
+// What the other units could add if this one tripped.
+spec fn cover_for(fleet: [Unit], activities: [Activity], lost: Int) -> Int {
+  range_list(0, fleet.size)
+    .sum(i => if i == lost { 0 } else { reach(fleet[i], activities[i]) - given(activities[i]) })
+}
+
+// The most power that would stay lost after a trip of one of the first `count` units.
+pub spec fn worst_gap(fleet: [Unit], activities: [Activity], count: Int) -> Int {
+  require count <= fleet.size == activities.size
+
+  if count <= 0 { return 0 }
+  gap = given(activities[count - 1]) - cover_for(fleet, activities, count - 1)
+  max(worst_gap(fleet, activities, count - 1), gap)
+}
+
+spec fn is_trip_of(trip: Trip, fleet: [Unit], activities: [Activity], lost: Int) -> Bool {
+  trip.lost == given(activities[lost]) and trip.cover == cover_for(fleet, activities, lost)
+}
+
+// Both figures belong to the trip of one unit, and no other trip would leave more power lost.
+pub spec fn is_worst_trip(trip: Trip, fleet: [Unit], activities: [Activity]) -> Bool {
+  trip.lost - trip.cover == worst_gap(fleet, activities, fleet.size)
+    and if trip.lost > trip.cover {
+      any lost in 0..fleet.size { is_trip_of(trip, fleet, activities, lost) }
+    } else {
+      trip.lost == 0
+    }
+}
+
+proof fn cover_is_all_but_own(fleet: [Unit], activities: [Activity], lost: Size) {
+  require lost < fleet.size == activities.size
+
+  spec total_reach = range_list(0, fleet.size).sum(i => reach(fleet[i], activities[i]))
+  spec own = reach(fleet[lost], activities[lost]) - given(activities[lost])
+  claim cover_for(fleet, activities, lost) == total_reach - generation(activities) - own
 }

@@ -46,6 +46,7 @@ pub fn Plan.hour(self, hour: Size) -> Hour {
   claim hours.is_balanced(result.balance, demand, column)
   claim result.is_secure
     == (result.balance.shortfall == 0 and hours.survives_any_trip(@station.fleet, column))
+  claim hours.is_worst_trip(result.trip, @station.fleet, column)
 
   hours.assess(@station.fleet, @station.demand[hour], @activities(hour))
 }
