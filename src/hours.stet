@@ -108,6 +108,7 @@ spec fn cover_for(fleet: [Unit], activities: [Activity], lost: Int) -> Int {
 // The most power that would stay lost after a trip of one of the first `count` units.
 pub spec fn worst_gap(fleet: [Unit], activities: [Activity], count: Int) -> Int {
   require count <= fleet.size == activities.size
+  claim result >= 0
 
   if count <= 0 { return 0 }
   gap = given(activities[count - 1]) - cover_for(fleet, activities, count - 1)

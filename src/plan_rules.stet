@@ -1,7 +1,30 @@
-// The orders that a plan calls for, and what it costs, for the proofs. They're read off the
-// schedules, as someone who's checking the sheet would, and use none of the code that works them
-// out.
+// What's true of a plan's hours, orders and cost, for the proofs. It's read off the schedules, as
+// someone who's checking the sheet would, and uses none of the code that works those out.
 part of plans
+
+// What each unit does in that hour.
+pub spec fn column(plan: Plan, hour: Int) -> [Activity] {
+  require 0 <= hour < plan.station.demand.size
+
+  plan.schedules.map(schedule => schedule[hour])
+}
+
+pub spec fn is_true_of_hour(standing: Hour, plan: Plan, hour: Int) -> Bool {
+  require 0 <= hour < plan.station.demand.size
+
+  (fleet, activities) = (plan.station.fleet, column(plan, hour))
+  hours.is_balanced(standing.balance, plan.station.demand[hour], activities)
+    and standing.is_secure
+      == (standing.balance.shortfall == 0 and hours.survives_any_trip(fleet, activities))
+    and hours.is_worst_trip(standing.trip, fleet, activities)
+}
+
+// How far the units' output is above demand, which is negative in an hour that's short.
+pub spec fn excess(plan: Plan, hour: Int) -> Int {
+  require 0 <= hour < plan.station.demand.size
+
+  hours.generation(column(plan, hour)) - plan.station.demand[hour]
+}
 
 pub spec fn order_at(unit: Unit, schedule: [Activity], hour: Int) -> Action? {
   now = schedule.get(hour) else return none

@@ -36,22 +36,23 @@ pub fn Plan.of(station: Station, take schedules: List<List<Activity>>) -> Plan? 
 
 // What each unit does in that hour.
 pub fn Plan.activities(self, hour: Size) -> List<Activity> {
+  require hour < @station.demand.size
+  claim result == column(self, hour)
+
   @schedules.map(schedule => schedule[hour])
 }
 
 pub fn Plan.hour(self, hour: Size) -> Hour {
   require hour < @station.demand.size
-  spec demand = @station.demand[hour]
-  spec column = @schedules.map(schedule => schedule[hour])
-  claim hours.is_balanced(result.balance, demand, column)
-  claim result.is_secure
-    == (result.balance.shortfall == 0 and hours.survives_any_trip(@station.fleet, column))
-  claim hours.is_worst_trip(result.trip, @station.fleet, column)
+  claim is_true_of_hour(result, self, hour)
 
   hours.assess(@station.fleet, @station.demand[hour], @activities(hour))
 }
 
 pub fn Plan.all_hours(self) -> List<Hour> {
+  claim result.size == @station.demand.size
+  claim every hour, standing in result { is_true_of_hour(standing, self, hour) }
+
   List.filled_by(@station.demand.size, hour => @hour(hour))
 }
 
@@ -124,12 +125,19 @@ pub type Aim = shortfall | surplus | missing_reserve | cost
 
 // In megawatt-hours, or for the cost, in cents.
 pub fn Plan.amount(self, aim: Aim) -> Int {
-  spec unit_count = @station.fleet.size
+  spec fleet = @station.fleet
+  spec forecast = range_list(0, @station.demand.size)
+  claim if aim is :shortfall { result == forecast.sum(hour => max(-excess(self, hour), 0)) }
+  claim if aim is :surplus { result == forecast.sum(hour => max(excess(self, hour), 0)) }
+  claim if aim is :missing_reserve {
+    result == forecast.sum(hour => hours.worst_gap(fleet, column(self, hour), fleet.size))
+  }
+
   claim if aim is :cost {
     result
-      == fuel_bill(self, unit_count)
-        + running_bill(self, unit_count)
-        + starts_bill(self, unit_count)
+      == fuel_bill(self, fleet.size)
+        + running_bill(self, fleet.size)
+        + starts_bill(self, fleet.size)
   }
 
   match aim {
