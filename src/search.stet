@@ -11,7 +11,15 @@ import ./solver/branching { Limits }
 pub data Finding { plan: Plan, bounds: List<Int> }
 
 // Whether the search has shown that no plan is better on this aim, by more than the tolerance.
-pub fn Finding.is_settled(self, aim: Aim) -> Bool { is_close(@plan, aim, @bounds[Int(aim)]) }
+pub fn Finding.is_settled(self, aim: Aim) -> Bool {
+  require @bounds.size == Aim.all.size
+  spec bound = @bounds[Int(aim)]
+  spec gap = @plan.amount(aim) - bound
+  claim if aim is not :cost { result == (gap <= 0) }
+  claim if aim is :cost { result == (gap * 10_000 <= bound) }
+
+  is_close(@plan, aim, @bounds[Int(aim)])
+}
 
 fn is_close(plan: Plan, aim: Aim, bound: Int) -> Bool {
   amount = plan.amount(aim)
@@ -19,9 +27,9 @@ fn is_close(plan: Plan, aim: Aim, bound: Int) -> Bool {
 }
 
 // Megawatts are settled exactly, and the cost to 0.01%, since the last cents can take hours to rule
-// out.
+// out. One part in 10,001 of the cost is one part in 10,000 of the bound below it.
 fn precision(aim: Aim) -> Int? {
-  if aim is :cost { 10_000 } else { none }
+  if aim is :cost { 10_001 } else { none }
 }
 
 // `work` is what each aim may use, in the solver's own measure.

@@ -86,3 +86,10 @@ test "prices that differ a billion times over don't mislead the search" (seed: u
 test "a huge price that's never paid doesn't hide a saving of 20 cents" {
   expect_best_despite_huge_prices(1310784)
 }
+
+test "the 0.01% is of the least cost, and not of the plan's" {
+  (cost, is_within) = each((10_000, false), (10_001, true))
+  station = Station { fleet: [Unit { ..nimble(), energy_cost: cost }], demand: [1] }
+  plan = Plan.of(station, [schedule("1")]) else panic("it's allowed")
+  expect Finding { plan, bounds: [0, 0, 1, cost - 1] }.is_settled(:cost) == is_within
+}
