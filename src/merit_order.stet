@@ -10,11 +10,15 @@ type Duty = off | warming | running(low: Int, high: Int)
 const margins = [0, 10, 20, 40, 80]
 
 pub fn quick_plan(station: Station) -> Plan {
+  claim result.station == station
+
   candidates = margins.map(margin => plan_with_margin(station, margin))
   candidates.min_by(plan => plan.score()) else panic("there's a plan for each margin")
 }
 
 fn plan_with_margin(station: Station, margin: Int) -> Plan {
+  claim result.station == station
+
   fleet = station.fleet
   cheapest_first = List.filled_by(fleet.size, at => at).sorted_by(at => full_load_price(fleet[at]))
   wanted = wanted_hours(station, margin, cheapest_first)

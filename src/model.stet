@@ -35,6 +35,8 @@ type Rank = running | start | total | output | spare
 const one = 0
 
 pub fn Model.of(plan: Plan) -> Model {
+  claim result.station == plan.station
+
   var model = Model { station: plan.station }
   _ = model.add_variable(1, 1, 1, :running)
   for at, unit in plan.station.fleet {

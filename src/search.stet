@@ -34,18 +34,27 @@ fn precision(aim: Aim) -> Int? {
 
 // `work` is what each aim may use, in the solver's own measure.
 pub fn best_plan(station: Station, work: Int) -> Finding {
+  claim result.plan.station == station
+
   var plan = merit_order.quick_plan(station), bounds = List<Int>()
   model = Model.of(plan)
   rough = Limits { work: work / 2, precision: 30 }
   answer = branching.minimize(model.blended_program(:shortfall), model.values, rough)
   _ = keep_better(edit plan, model.plan(answer.values))
 
-  for aim in Aim.all { bounds.push(settle(edit plan, aim, work)) }
+  for aim in Aim.all {
+    invariant plan.station == station
+
+    bounds.push(settle(edit plan, aim, work))
+  }
+
   Finding { plan, bounds }
 }
 
 // Improves the plan on one aim, and returns that aim's bound.
 fn settle(edit plan: Plan, aim: Aim, work: Int) -> Int {
+  claim plan.station == old plan.station
+
   if plan.amount(aim) == 0 { return 0 }
   bound = search_whole(edit plan, aim, work / 8)
   search_regions(edit plan, aim, bound, work / 2)
@@ -63,10 +72,14 @@ fn search_whole(edit plan: Plan, aim: Aim, work: Int) -> Int {
 
 // Replans one region after another. They grow while they're quick to search, and shrink if not.
 fn search_regions(edit plan: Plan, aim: Aim, bound: Int, work: Int) {
+  claim plan.station == old plan.station
+
   var model = Model.of(plan), rng = random.new(1), work_left = work, size = first_region_size
   limits = Limits { work: min(work, work_per_region), precision: 100_000 }
   whole_size = plan.station.fleet.size * plan.station.demand.size
   while work_left > 0 and size < whole_size and not is_close(plan, aim, bound) {
+    invariant plan.station == old plan.station and model.station == plan.station
+
     region = regions.choose(plan, aim, size, edit rng)
     program = region.confine(model, model.blended_program(aim))
     answer = branching.minimize(program, model.values, limits)
