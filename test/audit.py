@@ -21,23 +21,27 @@ def read_rows(path):
         ]
 
 
-def audit_unit(unit, cells):
-    """Checks one column of the sheet, and returns its cost and its orders by hour."""
+def audit_outputs(unit, cells):
+    """Checks the megawatts in one column of the sheet, and returns the costs of fuel and of running."""
     outputs = [int(cell) if cell.isdigit() else None for cell in cells]
     edge = max(unit["ramp_mw"], unit["min_mw"])
     first = unit["output_mw"] if unit["state"] == "on" else None
-    cost = 0
+    fuel, running = 0, 0
     for before, now in zip([first] + outputs, outputs):
         if now is not None:
             assert unit["min_mw"] <= now <= unit["max_mw"]
-            cost += unit["cost_per_hour"] + now * unit["cost_per_mwh"]
+            fuel += now * unit["cost_per_mwh"]
+            running += unit["cost_per_hour"]
         limit = edge if None in (before, now) else unit["ramp_mw"]
         assert abs((now or 0) - (before or 0)) <= limit
+    return fuel, running
 
-    # Go through the spells of being on, off or warming, beginning with the present one.
+
+def audit_spells(unit, cells):
+    """Checks a column's spells of being on, off or warming, and returns its starts' cost and its orders."""
     state = unit["state"]
     length = 0 if state == "ready_in" else unit["hours"]
-    warm_up, hour, orders = unit["hours"], 0, []
+    warm_up, hour, cost, orders = unit["hours"], 0, 0, []
     for kind, spell in groupby({"-": "off", "warm": "ready_in"}.get(cell, "on") for cell in cells):
         if kind != state:
             if state == "on":
@@ -48,23 +52,115 @@ def audit_unit(unit, cells):
                 heat = "cold" if length >= unit["cold_after"] else "hot"
                 warm_up = unit[f"{heat}_warm_up"]
                 assert (kind == "on") == (warm_up == 0)
+                assert hour + warm_up < len(cells)
                 cost += unit[f"{heat}_cost"]
-                orders.append((hour, heat))
+                orders.append((hour, f"{heat} start, on " + (f"in {warm_up} h" if warm_up else "at once")))
             else:
                 assert kind == "on" and length == warm_up
             state, length = kind, 0
         hours = len(list(spell))
         length += hours
         hour += hours
+    assert state != "ready_in" or length <= warm_up
     return cost, orders
 
 
-def is_secure(units, cells, demand):
+def trips(units, cells):
+    """For each running unit, its output and what the others could add within the hour."""
     running = [(unit, int(cell)) for unit, cell in zip(units, cells) if cell.isdigit()]
-    spare = [min(unit["max_mw"] - output, unit["ramp_mw"]) for unit, output in running]
-    return sum(output for _, output in running) >= demand and all(
-        sum(spare[:at] + spare[at + 1:]) >= output for at, (_, output) in enumerate(running)
+    spare = [int(min(unit["max_mw"] - output, unit["ramp_mw"])) for unit, output in running]
+    return [(output, sum(spare[:at] + spare[at + 1:])) for at, (_, output) in enumerate(running)]
+
+
+def audit_hours(units, forecast, rows, not_covered, with_surplus, not_secure):
+    """Checks each hour's row and notes, and returns the shortfall, the surplus and the missing reserve."""
+    assert [row[0] for row in rows] == [hour["hour"] for hour in forecast]
+    assert not_covered == [[row[0], f"{row[-3]} MW short"] for row in rows if row[-3] != "0"]
+    assert with_surplus == [[row[0], f"{row[-2]} MW over demand"] for row in rows if row[-2] != "0"]
+    assert [line[0] for line in not_secure] == [row[0] for row in rows if row[-1] == "NO"]
+
+    reasons, missing_reserve = dict(not_secure), 0
+    for hour, (label, demand, *cells, output, short, surplus, secure) in zip(forecast, rows):
+        assert len(cells) == len(units)
+        assert int(output) + int(short) == int(demand) == hour["demand_mw"]
+        assert int(output) + int(surplus) == sum(int(cell) for cell in cells if cell.isdigit())
+        assert min(int(short), int(surplus)) == 0
+
+        all_trips = trips(units, cells)
+        missing = max([0] + [lost - cover for lost, cover in all_trips])
+        assert secure == ("yes" if short == "0" and missing == 0 else "NO")
+        if missing > 0:
+            assert reasons[label] in [
+                f"a trip could lose {lost} MW, and the other units can add {cover}"
+                for lost, cover in all_trips
+                if lost - cover == missing
+            ]
+        elif short != "0":
+            assert reasons[label] == "demand isn't met"
+        missing_reserve += missing
+    return sum(int(row[-3]) for row in rows), sum(int(row[-2]) for row in rows), missing_reserve
+
+
+def audit_units(units, rows, orders, costs):
+    """Checks each unit's column, the orders and the table of costs, and returns the total."""
+    fuel, running, starts, expected_orders = 0, 0, 0, []
+    for at, unit in enumerate(units):
+        cells = [row[2 + at] for row in rows]
+        unit_fuel, unit_running = audit_outputs(unit, cells)
+        unit_starts, unit_orders = audit_spells(unit, cells)
+        fuel, running, starts = fuel + unit_fuel, running + unit_running, starts + unit_starts
+        expected_orders += [(hour, at, words) for hour, words in unit_orders]
+    assert orders == [[rows[hour][0], units[at]["name"], words] for hour, at, words in sorted(expected_orders)]
+
+    total = fuel + running + starts
+    parts = {"Fuel for output": fuel, "Hours of running": running, "Starts": starts, "Total cost": total}
+    assert costs == [[name, f"{cost:,.2f}"] for name, cost in parts.items()]
+    return total
+
+
+SETTLED = {
+    "shortfall": "is unavoidable.",
+    "surplus": "is unavoidable without more shortfall.",
+    "missing reserve": "is unavoidable without more shortfall or surplus.",
+    "cost": "is within 0.01% of the least possible with as much cover.",
+}
+
+
+def audit_verdicts(amounts, lines):
+    """Checks that each amount but 0 has its line. Whether a better plan exists isn't known here."""
+    unmet = [(aim, amount) for aim, amount in zip(SETTLED, amounts) if amount > 0]
+    for (aim, amount), line in zip(unmet, lines, strict=True):
+        subject = f"The {aim} of " + (f"{amount:,.2f} " if aim == "cost" else f"{amount:,} MWh ")
+        assert line.startswith(subject)
+        verdict = line.removeprefix(subject)
+        if verdict != SETTLED[aim]:
+            bound = re.fullmatch(r"might be cut, but not below (\S+)( MWh)?\. A higher --effort searches longer\.", verdict)
+            assert bound and 0 <= Decimal(bound[1].replace(",", "")) < amount
+
+
+def table(lines):
+    return [re.split(r"  +", line) for line in lines]
+
+
+def section(lines, title):
+    assert lines[0] == (title if lines[1:] else f"{title}: none")
+    return table(lines[1:])
+
+
+def audit_sheet(units, forecast, sheet):
+    hourly, orders, short, surplus, insecure, costs, verdicts = [part.splitlines() for part in sheet.split("\n\n")]
+    header, *rows = section(hourly, "Hourly sheet, in MW")
+    assert header == ["Hour", "Demand", *(unit["name"] for unit in units), "Output", "Short", "Surplus", "Secure"]
+    megawatts = audit_hours(
+        units,
+        forecast,
+        rows,
+        section(short, "Hours that aren't covered"),
+        section(surplus, "Hours with a surplus"),
+        section(insecure, "Hours that aren't secure"),
     )
+    total = audit_units(units, rows, section(orders, "Orders"), table(costs))
+    audit_verdicts([*megawatts, total], verdicts)
 
 
 def audit(units_path, forecast_path, *options):
@@ -72,28 +168,8 @@ def audit(units_path, forecast_path, *options):
         [os.environ["PROGRAM"], units_path, forecast_path, *options], capture_output=True, text=True
     )
     assert run.stderr == "", run.stderr
-    units, forecast = read_rows(units_path), read_rows(forecast_path)
-    sections = [[line.split() for line in part.splitlines()[1:]] for part in run.stdout.split("\n\n")]
-    (_, *rows), orders, not_covered, with_surplus, not_secure = sections[:5]
-    assert [row[0] for row in rows] == [hour["hour"] for hour in forecast]
-
-    for hour, (_, demand, *cells, output, short, surplus, secure) in zip(forecast, rows):
-        assert int(output) + int(short) == int(demand) == hour["demand_mw"]
-        assert int(output) + int(surplus) == sum(int(cell) for cell in cells if cell.isdigit())
-        assert min(int(short), int(surplus)) == 0
-        assert (secure == "yes") == is_secure(units, cells, int(demand))
-    assert [line[:2] for line in not_covered] == [[row[0], row[-3]] for row in rows if row[-3] != "0"]
-    assert [line[:2] for line in with_surplus] == [[row[0], row[-2]] for row in rows if row[-2] != "0"]
-    assert [line[0] for line in not_secure] == [row[0] for row in rows if row[-1] == "NO"]
-    assert run.returncode == (1 if not_covered else 0)
-
-    total, expected_orders = 0, []
-    for at, unit in enumerate(units):
-        cost, unit_orders = audit_unit(unit, [row[2 + at] for row in rows])
-        total += cost
-        expected_orders += [[rows[hour][0], unit["name"], word] for hour, word in unit_orders]
-    assert sorted(line[:3] for line in orders) == sorted(expected_orders)
-    assert re.search(r"^Total cost +(\S+)$", run.stdout, re.M)[1] == f"{total:,.2f}"
+    audit_sheet(read_rows(units_path), read_rows(forecast_path), run.stdout)
+    assert run.returncode == (0 if "Hours that aren't covered: none" in run.stdout else 1)
     return run.stdout
 
 
