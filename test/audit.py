@@ -173,6 +173,17 @@ def audit(units_path, forecast_path, *options):
     return run.stdout
 
 
+def audit_inputs(units, demand):
+    with open("units.csv", "w", newline="") as file:
+        writer = csv.DictWriter(file, units[0].keys())
+        writer.writeheader()
+        writer.writerows(units)
+    with open("forecast.csv", "w") as file:
+        file.write("hour,demand_mw\n")
+        file.writelines(f"{hour},{megawatts}\n" for hour, megawatts in enumerate(demand))
+    return audit("units.csv", "forecast.csv", "--effort", "1")
+
+
 def audit_station(copies, hours, low, high):
     """Audits copies of the example's units, for a demand that swings between two shares of them."""
     rng, units = random.Random(1), []
@@ -180,18 +191,54 @@ def audit_station(copies, hours, low, high):
         for unit in read_rows(EXAMPLE / "units.csv"):
             price = unit["cost_per_mwh"] + Decimal(rng.randrange(300)) / 100
             units.append({**unit, "name": f"{unit['name']}_{copy}", "cost_per_mwh": price})
-    with open("units.csv", "w", newline="") as file:
-        writer = csv.DictWriter(file, units[0].keys())
-        writer.writeheader()
-        writer.writerows(units)
 
     capacity = int(sum(unit["max_mw"] for unit in units))
-    with open("forecast.csv", "w") as file:
-        file.write("hour,demand_mw\n")
-        for hour in range(hours):
-            share = low + (high - low) * math.sin(math.pi * hour / 24) ** 2
-            file.write(f"{hour},{round(capacity * share)}\n")
-    return audit("units.csv", "forecast.csv", "--effort", "1")
+    shares = [low + (high - low) * math.sin(math.pi * hour / 24) ** 2 for hour in range(hours)]
+    return audit_inputs(units, [round(capacity * share) for share in shares])
+
+
+def odd_unit(rng, name, most_mw, most_cents):
+    """A unit with any figures that the input allows, and often those at the ends of their ranges."""
+    def figure(most):
+        return rng.choice([0, most]) if rng.random() < 0.2 else rng.randint(0, most)
+
+    min_mw, max_mw = sorted([figure(most_mw), figure(most_mw)])
+    state = rng.choice(["on", "on", "off", "off", "ready_in"])
+    return {
+        "name": name,
+        "min_mw": min_mw,
+        "max_mw": max_mw,
+        "ramp_mw": figure(most_mw),
+        "state": state,
+        "hours": figure(9),
+        "output_mw": min_mw + figure(max_mw - min_mw) if state == "on" else 0,
+        **{time: figure(3) for time in ["min_on", "min_off", "hot_warm_up", "cold_warm_up", "cold_after"]},
+        **{
+            cost: Decimal(figure(most_cents)) / 100
+            for cost in ["cost_per_mwh", "cost_per_hour", "hot_cost", "cold_cost"]
+        },
+    }
+
+
+def audit_odd_station(seed):
+    rng = random.Random(seed)
+    most_mw, most_cents = rng.choice([5, 300, 300, 1_000_000]), rng.choice([5, 10_000, 100_000_000_000])
+    units = [odd_unit(rng, f"Unit {at}", most_mw, most_cents) for at in range(rng.randint(1, 5))]
+    peak = min(sum(unit["max_mw"] for unit in units), 1_000_000)
+    return audit_inputs(units, [rng.randint(0, peak) for _ in range(rng.randint(1, 12))])
+
+
+def expect_every_figure_read(units, forecast, sheet):
+    """Tests the audit itself, which has to notice a change to any one figure of a sheet."""
+    for figure in re.finditer(r"\d+", sheet):
+        if re.search(r"not below \S*$", sheet[:figure.start()]):
+            continue  # Only a known best plan can check that figure.
+        changed = sheet[:figure.start()] + str(int(figure[0]) + 1) + sheet[figure.end():]
+        try:
+            audit_sheet(units, forecast, changed)
+        except AssertionError:
+            continue
+        raise AssertionError(f"nothing checks the last figure of ...{sheet[:figure.end()][-60:]!r}")
 
 
 example = audit(EXAMPLE / "units.csv", EXAMPLE / "forecast.csv")
@@ -201,6 +248,11 @@ hard_day = audit_station(copies=1, hours=24, low=0.05, high=1.1)
 assert re.search(r"The shortfall of \S+ MWh is unavoidable", hard_day)
 assert re.search(r"The surplus of \S+ MWh is unavoidable", hard_day)
 assert hard_day == audit_station(copies=1, hours=24, low=0.05, high=1.1)
+expect_every_figure_read(read_rows("units.csv"), read_rows("forecast.csv"), hard_day)
 
 assert "NO" not in audit_station(copies=4, hours=48, low=0.35, high=0.8)
 assert "aren't covered: none" in audit_station(copies=17, hours=168, low=0.35, high=0.8)
+
+odd_sheets = "".join(audit_odd_station(seed) for seed in range(300))
+for words in ["hot start, on in", "cold start, on in", "on at once", "stop", "a trip could", "isn't met"]:
+    assert words in odd_sheets, f"no sheet had {words!r} to check"
