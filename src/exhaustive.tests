@@ -4,11 +4,11 @@ import ./plans { Station }
 import ./units { Unit }
 
 // A unit that isn't running has been off for `hours`, unless it has a start to `wait` for.
-data Position { is_running: Bool = false, hours: Int = 0, output: Int = 0, wait: Int? = none }
+pub data Position { is_running: Bool = false, hours: Int = 0, output: Int = 0, wait: Int? = none }
 
-data Move { to: Position, cost: Int }
+pub data Move { to: Position, cost: Int }
 
-fn first_position(unit: Unit) -> Position {
+pub fn first_position(unit: Unit) -> Position {
   match unit.state {
     :off(hours) => Position { hours }
     :warming(left) => Position { wait: left }
@@ -31,7 +31,7 @@ fn starts(unit: Unit, wait: Int, cost: Int) -> List<Move> {
   runs(unit, 1, 0, max(unit.ramp, unit.min_output), cost)
 }
 
-fn moves_from(unit: Unit, now: Position) -> List<Move> {
+pub fn moves_from(unit: Unit, now: Position) -> List<Move> {
   if now.wait is some(wait) { return starts(unit, wait, 0) }
   if now.is_running {
     var moves = runs(unit, now.hours + 1, now.output - unit.ramp, now.output + unit.ramp, 0)
@@ -49,7 +49,7 @@ fn moves_from(unit: Unit, now: Position) -> List<Move> {
   moves
 }
 
-fn missing_reserve(fleet: [Unit], positions: [Position]) -> Int {
+pub fn missing_reserve(fleet: [Unit], positions: [Position]) -> Int {
   var worst = 0
   for tripped, position in positions {
     var missing = position.output
