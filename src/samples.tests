@@ -61,3 +61,41 @@ fn odd_unit(edit rng: random.Rng) -> Unit {
     },
   }
 }
+
+// A whole day of units with hundreds of megawatts. The first `slow_count` are held back by their
+// ramp rates, and the rest aren't. Demand may be too low for them at night, or too high by day.
+pub fn day_station(seed: Int, slow_count: Size, fast_count: Size) -> Station {
+  var rng = random.new(seed), fleet = List<Unit>()
+  for at in 0..slow_count + fast_count { fleet.push(large_unit(at < slow_count, edit rng)) }
+  capacity = fleet.sum(unit => unit.max_output)
+  (night, peak) = (capacity * rng.between(10, 40) / 100, capacity * rng.between(45, 105) / 100)
+  demand = List.filled_by(24, hour => {
+    daylight = min(hour, 24 - hour)
+    units.Megawatts(night + (peak - night) * daylight / 12 + rng.between(0, 40))
+  })
+
+  Station { fleet, demand }
+}
+
+fn large_unit(is_slow: Bool, edit rng: random.Rng) -> Unit {
+  min_output = rng.between(30, 150)
+  max_output = min_output + if is_slow { rng.between(60, 120) } else { rng.between(50, 250) }
+  Unit {
+    name: "Large",
+    min_output,
+    max_output,
+    ramp: if is_slow { rng.between(10, 30) } else { max_output },
+    min_on: rng.between(1, 3),
+    min_off: rng.between(1, 2),
+    energy_cost: rng.between(2000, 5000),
+    running_cost: rng.between(10_000, 100_000),
+    hot_start: Start { cost: rng.between(10_000, 500_000), warm_up: rng.between(0, 1) },
+    cold_start: Start { cost: rng.between(500_000, 1_000_000), warm_up: rng.between(0, 2) },
+    cold_after: rng.between(0, 3),
+    state: match rng.below(4) {
+      0 => State.off(rng.between(0, 4))
+      1 => State.warming(rng.between(0, 2))
+      else => State.running(rng.between(0, 3), rng.between(min_output, max_output))
+    },
+  }
+}

@@ -1,0 +1,95 @@
+// Compares the sheet's closing lines with the known best, for hundreds of megawatts over a whole
+// day.
+import ./known_best
+import ./plans { Aim, Station }
+import ./samples { day_station }
+import ./search { Finding }
+import ./sheet
+
+// What the sheet says of an aim. It has no line for one that's fully met.
+type Verdict = unsaid | unavoidable | within_tolerance | not_below(Int)
+
+fn read_verdict(text: Str, aim: Aim) -> Verdict {
+  subject = "The {aim.name.replace("_", " ")} of "
+  line = text.lines().first_where(each_line => each_line.starts_with(subject)) else return :unsaid
+  if line.contains(" is unavoidable") { return :unavoidable }
+  if line.contains(" is within 0.01% ") { return :within_tolerance }
+
+  // Without its point, a cost is in cents.
+  rest = line.cut_text(" not below ").1 else panic("no verdict")
+  :not_below(rest.cut(' ').0.replace(",", "").replace(".", "").to_int() else panic("no figure"))
+}
+
+fn expect_true_verdicts(finding: Finding, best: [Int]) {
+  text = sheet.render(finding, finding.plan.station.demand.map(_ => ""))
+  score = finding.plan.score()
+  expect best <= score[..]
+  for aim in Aim.all {
+    (amount, least) = (score[Int(aim)], best[Int(aim)])
+    expect finding.bounds[Int(aim)] <= least
+    match read_verdict(text, aim) {
+      :unsaid => expect amount == 0
+      :unavoidable => expect amount <= least
+      :within_tolerance => expect (amount - least) * 10_000 <= least
+      :not_below(bound) => expect bound <= least
+    }
+
+    // The later verdicts are only about plans that have no more of this aim.
+    if amount < least { return }
+  }
+}
+
+// With so little work the first search is cut short, and regions are searched after it.
+const small_amounts_of_work = [0, 1_000_000, 10_000_000, 50_000_000]
+
+fn expect_true_if_cut_short(station: Station) {
+  best = known_best.best_score(station)
+  for work in small_amounts_of_work { expect_true_verdicts(search.best_plan(station, work), best) }
+}
+
+test "a search that's cut short tells the truth of a slow unit and two fast ones" {
+  set_time_limit(300s)
+  expect_true_if_cut_short(day_station(each(0..8), 1, 2))
+}
+
+test "a search that's cut short tells the truth of two slow units and a fast one" {
+  set_time_limit(300s)
+  expect_true_if_cut_short(day_station(each(0..4), 2, 1))
+}
+
+test "a search that's cut short tells the truth of five fast units" {
+  set_time_limit(300s)
+  expect_true_if_cut_short(day_station(each(0..6), 0, 5))
+}
+
+fn expect_settled_truly(station: Station) {
+  finding = search.best_plan(station, 1_000_000_000)
+  expect Aim.all.all(aim => finding.is_settled(aim))
+  expect_true_verdicts(finding, known_best.best_score(station))
+}
+
+// These are stations that the search settles quickly. Many of their size take far longer.
+test "a day's shortfall, surplus and missing reserve are the least there are" {
+  set_time_limit(300s)
+  (seed, slow_count, fast_count) =
+    each((0, 1, 2), (15, 1, 2), (16, 1, 2), (3, 2, 1), (15, 2, 1), (23, 0, 5))
+  expect_settled_truly(day_station(seed, slow_count, fast_count))
+}
+
+// Here many plans are within a few hundredths of a percent of the best, so the tolerance matters.
+fn near_tie(seed: Int) -> Station {
+  var station = day_station(seed, 1, 2)
+  for edit unit in station.fleet {
+    unit.energy_cost = 4000 + unit.energy_cost % 10
+    unit.running_cost /= 100
+    unit.hot_start.cost /= 100
+    unit.cold_start.cost /= 100
+  }
+
+  station
+}
+
+test "a cost that isn't the least, but is called within 0.01% of it, is" {
+  set_time_limit(300s)
+  expect_settled_truly(near_tie(each(0, 5, 15, 21, 25)))
+}
