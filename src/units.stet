@@ -34,6 +34,8 @@ pub data Unit {
   cold_after: Hours,
   state: State,  // just before the forecast's first hour
 }
+  where min_output <= max_output,
+    if state is :running(_, output) { min_output <= output <= max_output } else { true }
 
 pub fn Activity.output(self) -> Megawatts {
   if self is :running(output) { output } else { 0 }
