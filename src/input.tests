@@ -52,6 +52,10 @@ test "a spreadsheet's file is read" {
     == Forecast { labels: ["1", "2"], demand: [50, 60] }
 }
 
+test "columns may come in any order, with tabs between them" {
+  expect read_forecast("demand_mw\thour\n50\t1\n") == Forecast { labels: ["1"], demand: [50] }
+}
+
 test "the clock goes round at midnight" {
   expect read_forecast("hour,demand_mw\n23:00,1\n{each("00", "24")}:00,2\n1:00,3\n").labels
     == ["23:00", "00:00+1", "01:00+1"]

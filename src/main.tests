@@ -54,3 +54,16 @@ test "costs that could overflow are refused" with scenarios {
     expect run_command("units forecast") == refusal("the costs are too large to add up")
   })
 }
+
+test "the dearest input that's accepted is priced to the cent" with scenarios {
+  unit = "A,1000000,1000000,1,1,1,1000000000,0.01,0,0,0,0,0,on,5,1000000\n"
+  hour_count = each(92, 93)
+  with_files(unit, List.filled(hour_count, 1_000_000), () => {
+    result = run_command("units forecast")
+    if hour_count == 92 {
+      expect result.stdout.contains("\nTotal cost        92,000,000,000,000,000.92\n")
+    } else {
+      expect result == refusal("the costs are too large to add up")
+    }
+  })
+}

@@ -244,6 +244,12 @@ def expect_every_figure_read(units, forecast, sheet):
 example = audit(EXAMPLE / "units.csv", EXAMPLE / "forecast.csv")
 assert "NO" not in example and "The cost of 386,340.00 is within 0.01%" in example
 
+if os.path.exists("/dev/full"):
+    with open("/dev/full", "w") as full:
+        command = [os.environ["PROGRAM"], EXAMPLE / "units.csv", EXAMPLE / "forecast.csv"]
+        lost = subprocess.run(command, stdout=full, stderr=subprocess.PIPE, text=True)
+    assert lost.returncode == 3 and "the sheet is incomplete" in lost.stderr
+
 hard_day = audit_station(copies=1, hours=24, low=0.05, high=1.1)
 assert re.search(r"The shortfall of \S+ MWh is unavoidable", hard_day)
 assert re.search(r"The surplus of \S+ MWh is unavoidable", hard_day)
