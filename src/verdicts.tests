@@ -93,3 +93,10 @@ test "a cost that isn't the least, but is called within 0.01% of it, is" {
   set_time_limit(300s)
   expect_settled_truly(near_tie(each(0, 5, 15, 21, 25)))
 }
+
+test "the verdicts are true on any day, after any amount of work" (seed: u32, effort: u8) {
+  set_time_limit(300s)
+  station = if seed % 2 == 0 { day_station(seed, 1, 2) } else { near_tie(seed) }
+  finding = search.best_plan(station, Int(effort) * 200_000)
+  expect_true_verdicts(finding, known_best.best_score(station))
+}
