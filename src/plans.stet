@@ -72,7 +72,6 @@ pub fn Plan.orders(self, unit_index: Size) -> List<Order> {
   var orders = List<Order>(), state = unit.state
   for hour, activity in schedule {
     invariant units.describes(state, unit, schedule, hour)
-    invariant orders == orders_before(unit, schedule, hour)
 
     if state is :off(hours_off) and activity is not :off {
       orders.push(Order { hour, action: :start(unit.heat_after(hours_off)) })

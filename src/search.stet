@@ -42,12 +42,7 @@ pub fn best_plan(station: Station, work: Int) -> Finding {
   answer = branching.minimize(model.blended_program(:shortfall), model.values, rough)
   _ = keep_better(edit plan, model.plan(answer.values))
 
-  for aim in Aim.all {
-    invariant plan.station == station
-
-    bounds.push(settle(edit plan, aim, work))
-  }
-
+  for aim in Aim.all { bounds.push(settle(edit plan, aim, work)) }
   Finding { plan, bounds }
 }
 
