@@ -60,21 +60,41 @@ one that's hard to settle, and is 10 by default. The same files and effort give 
 
 The example takes under a second. On generated stations of 4 to 100 units and 24 to 168 hours, the
 default took up to 25 seconds and settled all three megawatt figures. The cost was shown to be within
-about 2% of the least, except for 100 units over a whole week, where the gap was 10%.
+about 2% of the least, except for 100 units over a whole week, where the gap was 10%. But a small station
+can be hard too: with three units whose minimums force a surplus, the default may leave the missing
+reserve unsettled, or a gap of 10% on the cost.
 
 ## What's proved, and what's tested
-**Proved,** for any plan:
+The proofs begin with the units and the demand as they were read, and end with the figures that are
+handed to the sheet. They don't cover reading the files or printing, or say that a run always finishes.
+
+**Proved:**
+- The plan is for the units and the demand that the search was given.
 - Each hour, output plus shortfall equals demand, and the units give exactly the output plus the
   surplus. Neither shortfall nor surplus is negative, and no hour has both.
 - An hour is secure exactly when demand is met and, whichever unit trips, the other running units could
   make up its output within their ramp rates and maximums.
+- If a trip couldn't be made good, its two figures are one unit's output and what the others could add,
+  and no other trip would leave more power lost.
+- A unit's orders are exactly the starts and stops in its schedule, and each start is hot or cold by the
+  time that the unit has been off. The first power comes after just that start's warm-up time.
+- The three parts of the cost, and the total, are what those outputs and orders come to, to the cent.
+- The total shortfall, surplus and missing reserve are the sums of each hour's.
+- A megawatt figure counts as settled exactly when it's down to the search's lower bound, and the cost
+  exactly when it's within 0.01% of its bound. That the bounds are true is only tested.
 
-**Checked on every run,** by a check that's proved to let no breach through: each unit keeps its output
-range, ramp rate, minimum times on and off, and warm-up time, counting from its present state. If the
-search ever proposed a plan that didn't, the program would stop and print no sheet.
+**Checked on every run,** by a check that's proved to refuse just the schedules that break a rule: each
+unit keeps its output range, ramp rate, minimum times on and off, and warm-up time, counting from its
+present state. No start is called off, held, or ordered too late to give power within the forecast. If
+the search ever proposed a plan that broke one of these, the program would stop and print no sheet.
 
 **Only tested:**
-- That the search finds the best plan, and that what it calls unavoidable is. It works in floating
-  point, and is compared with trying every schedule on stations of up to three units and five hours.
-- The costs and the orders, reading the files, and laying out the sheet. test/audit.py checks printed
-  sheets against the input files alone, for up to 102 units over a week.
+- That the search finds the best plan, and that "unavoidable", "not below" and "within 0.01%" are true.
+  It works in floating point. It's compared with trying every schedule, for up to three tiny units over
+  five hours. Its printed verdicts are also compared with the exact best for a whole day, on three to five
+  units of up to 400 MW, of which at most two are held back by their ramp rates. That includes searches
+  that are cut short, and prices that nearly tie. No best is known for a larger station.
+- Reading the files, and printing the sheet. test/audit.py checks every figure but a "not below" against
+  the input files alone, for up to 102 units over a week, and for 300 small stations with odd figures.
+- That the search never stops on an error of its own, and that the costs of an accepted input can't
+  overflow.
