@@ -1,3 +1,4 @@
+import ./programs { Constraint, Term }
 import ./samples { least_objective, small_program }
 
 test "it finds the least objective, and shows that it's the least" (seed: u32) {
@@ -15,4 +16,25 @@ test "a search that's cut short has a solution, and a true bound" (seed: u32, wo
   expect programs.evaluate(program.objective, answer.values)
     <= programs.evaluate(program.objective, start)
   expect least_objective(program) is some(least) and answer.bound <= least
+}
+
+// The work is limited, so this limits the memory too.
+fn expect_little_held(program: Program, start: [Int]) {
+  work = 1_000_000
+  reduction = program.reduce()
+  var search = Search.new(reduction, reduction.kept.map(at => start[at]), Limits { work })
+  _ = search.run()
+  expect search.open.unordered().sum(node => node.branches.size) <= work / 10
+}
+
+test "a dive that moves two variables a step at a time doesn't fill memory" {
+  // In 2x - 2y + z = 1, z can stay at 0 for as long as either x or y may be a half.
+  terms = List.filled_by(3, variable => Term { coefficient: [2, -2, 1][variable], variable })
+  program = Program {
+    variables: [1_000_000, 1_000_000, 1].map(high => Variable { low: 0, high }),
+    constraints: [Constraint { terms, limit: 1, is_exact: true }],
+    objective: [terms[2]],
+  }
+
+  expect_little_held(program, [0, 0, 1])
 }
