@@ -38,3 +38,15 @@ test "a dive that moves two variables a step at a time doesn't fill memory" {
 
   expect_little_held(program, [0, 0, 1])
 }
+
+test "memory stays in proportion to the work, however wide the ranges" (seed: u32) {
+  // Few programs lead to a long dive, so each run tries many.
+  for variant in 0..50 {
+    var (program, start) = small_program(Int(seed) * 50 + variant)
+    for edit variable in program.variables {
+      if variable.high - variable.low > 1 { variable.high = 1_000_000 }
+    }
+
+    expect_little_held(program, start)
+  }
+}
