@@ -45,6 +45,12 @@ data Branch { variable: Size, side: Side, value: F64 }
 // `estimate` is the parent's objective with fractions allowed.
 data Node { branches: List<Branch>, bound: Int, estimate: F64 }
 
+// A branch is tighter than an earlier one on the same side of its variable, so it takes that one's
+// place. Then a node stays small however deep it is.
+fn Node.branches_with(self, next: Branch) -> List<Branch> {
+  @branches.filter(branch => branch.variable != next.variable or branch.side != next.side) + [next]
+}
+
 fn comes_first(a: Node, b: Node) -> Bool { a.estimate < b.estimate }
 
 // How much the objective has risen, on average, for each unit that a branch moved a variable.
@@ -128,7 +134,7 @@ fn Search.visit(edit self, node: Node) -> List<Node> {
   }
 
   other = Branch { ..choice, side: if choice.side is :up { :down } else { :up } }
-  [other, choice].map(branch => Node { branches: node.branches + [branch], bound, estimate })
+  [other, choice].map(branch => Node { branches: node.branches_with(branch), bound, estimate })
 }
 
 fn Search.close(edit self, bound: Int) -> List<Node> {
