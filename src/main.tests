@@ -35,6 +35,15 @@ test "an hour that isn't covered is listed, and exits with 1" with scenarios {
   })
 }
 
+test "a cost isn't called the least outright, if a surplus would make it less" with scenarios {
+  // Running Cheap in place of B would be as secure, and cost 160.00, with a surplus of 10 MW.
+  with_files(pair + "Cheap,60,60,60,1,1,1,100,0,0,0,0,0,on,5,60\n", [50], () => {
+    expect run_command("units forecast").stdout.lines().last()
+      == "The cost of 505.00 is within 0.01% of the least possible"
+        + " without more shortfall, surplus or missing reserve."
+  })
+}
+
 fn refusal(message: Str) -> CommandResult {
   CommandResult { exit_code: 2, stderr: "generators: {message}\n" }
 }
