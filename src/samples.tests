@@ -1,6 +1,6 @@
 // Units and stations for the tests to share.
 import random
-import ./plans { Station }
+import ./plans { Plan, Station }
 import ./units { Activity, Start, State, Unit }
 
 // A unit that's off, and that nothing but its maximum holds back.
@@ -98,4 +98,29 @@ fn large_unit(is_slow: Bool, edit rng: random.Rng) -> Unit {
       else => State.running(rng.between(0, 3), rng.between(min_output, max_output))
     },
   }
+}
+
+// Each unit does something at random that its rules allow, and starts only if it will come on.
+pub fn random_plan(station: Station, seed: Int) -> Plan {
+  var rng = random.new(seed), schedules = List<List<Activity>>()
+  for unit in station.fleet {
+    var state = unit.state, schedule = List<Activity>()
+    for hour in 0..station.demand.size {
+      var choices: List<Activity> = [:off, :off, :off, :warming]
+      for megawatts in 0..=unit.max_output { choices.push(:running(megawatts)) }
+      choices.retain(choice => match unit.next_state(state, choice) {
+        none => false
+        some(:warming(left)) => state is :warming(_) or hour + left + 1 < station.demand.size
+        else => true
+      })
+
+      choice = rng.choice(choices) else panic("a unit can always do something")
+      state = unit.next_state(state, choice) else panic("that was allowed")
+      schedule.push(choice)
+    }
+
+    schedules.push(schedule)
+  }
+
+  Plan.of(station, schedules) else panic("each hour was allowed")
 }

@@ -1,17 +1,22 @@
-// Compares the sheet's closing lines with the known best, for hundreds of megawatts over a whole
-// day.
+// Compares the sheet's closing lines with other plans, and with the known best for hundreds of
+// megawatts over a whole day.
 import ./known_best
 import ./plans { Aim, Station }
-import ./samples { day_station }
+import ./samples { day_station, odd_station, random_plan }
 import ./search { Finding }
 import ./sheet
 
 // What the sheet says of an aim. It has no line for one that's fully met.
 type Verdict = unsaid | unavoidable | within_tolerance | not_below(Int)
 
+fn in_words(aim: Aim) -> Text { aim.name.replace("_", " ") }
+
+fn line_about(text: Str, aim: Aim) -> Str? {
+  text.lines().first_where(line => line.starts_with("The {in_words(aim)} of "))
+}
+
 fn read_verdict(text: Str, aim: Aim) -> Verdict {
-  subject = "The {aim.name.replace("_", " ")} of "
-  line = text.lines().first_where(each_line => each_line.starts_with(subject)) else return :unsaid
+  line = line_about(text, aim) else return :unsaid
   if line.contains(" is unavoidable") { return :unavoidable }
   if line.contains(" is within 0.01% ") { return :within_tolerance }
 
@@ -20,19 +25,28 @@ fn read_verdict(text: Str, aim: Aim) -> Verdict {
   :not_below(rest.cut(' ').0.replace(",", "").replace(".", "").to_int() else panic("no figure"))
 }
 
+// `least` is an amount that some other plan has.
+fn expect_true(verdict: Verdict, amount: Int, least: Int) {
+  match verdict {
+    :unsaid => expect amount == 0
+    :unavoidable => expect amount <= least
+    :within_tolerance => expect (amount - least) * 10_000 <= least
+    :not_below(bound) => expect bound <= least
+  }
+}
+
+fn sheet_of(finding: Finding) -> Text {
+  sheet.render(finding, finding.plan.station.demand.map(_ => ""))
+}
+
 fn expect_true_verdicts(finding: Finding, best: [Int]) {
-  text = sheet.render(finding, finding.plan.station.demand.map(_ => ""))
+  text = sheet_of(finding)
   score = finding.plan.score()
   expect best <= score[..]
   for aim in Aim.all {
     (amount, least) = (score[Int(aim)], best[Int(aim)])
     expect finding.bounds[Int(aim)] <= least
-    match read_verdict(text, aim) {
-      :unsaid => expect amount == 0
-      :unavoidable => expect amount <= least
-      :within_tolerance => expect (amount - least) * 10_000 <= least
-      :not_below(bound) => expect bound <= least
-    }
+    expect_true(read_verdict(text, aim), amount, least)
 
     // The later verdicts are only about plans that have no more of this aim.
     if amount < least { return }
@@ -99,4 +113,24 @@ test "the verdicts are true on any day, after any amount of work" (seed: u32, ef
   station = if seed % 2 == 0 { day_station(seed, 1, 2) } else { near_tie(seed) }
   finding = search.best_plan(station, Int(effort) * 200_000)
   expect_true_verdicts(finding, known_best.best_score(station))
+}
+
+test "a verdict is true of any plan that meets the conditions in its own words" (
+  seed: u32,
+  work: u16,
+) {
+  set_time_limit(120s)
+  station = odd_station(seed, 2, 3)
+  finding = search.best_plan(station, work)
+  (text, score) = (sheet_of(finding), finding.plan.score())
+  rivals = List.filled_by(100, at => random_plan(station, at).score())
+  for aim in Aim.all {
+    line = line_about(text, aim) else continue
+    conditions = line.cut_text(" without more ").1 else ""
+    held = Aim.all.filter(other => conditions.contains(in_words(other)))
+    for rival in rivals {
+      if held.any(other => rival[Int(other)] > score[Int(other)]) { continue }
+      expect_true(read_verdict(text, aim), score[Int(aim)], rival[Int(aim)])
+    }
+  }
 }
