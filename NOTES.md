@@ -24,7 +24,6 @@ The spec leaves these open. Each has the answer that the program uses today.
 - A start that's under way before the first hour isn't charged. Warming up and stopping cost nothing more.
 - No start is ordered that would give its first power after the forecast ends.
 - A minimum time on or off may run past the end of the forecast.
-- A "not below" figure is for plans that have no more of each earlier aim, as "unavoidable" is.
 - Reserve is kept as far as it can be even in an hour that can't be made secure.
 - The trip that's shown for an hour is the one that would leave the most power lost, which may not be the largest unit's.
 - An hour with no demand and no output is secure.

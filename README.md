@@ -23,7 +23,7 @@ Part of what that prints:
 
     Total cost        386,340.00
 
-    The cost of 386,340.00 is within 0.01% of the least possible with as much cover.
+    The cost of 386,340.00 is within 0.01% of the least possible without more shortfall, surplus or missing reserve.
 
 `Output` is the power that goes to meet demand, so the units' columns add up to `Output` plus
 `Surplus`. The exit code is 0 if demand is met in every hour, 1 if it isn't, 2 for bad input, and 3 if

@@ -118,9 +118,10 @@ table noun(aim: Aim) -> Str {
 }
 
 table proviso(aim: Aim) -> Str {
-  :shortfall or :cost => ""
-  :surplus            => " without more shortfall"
-  :missing_reserve    => " without more shortfall or surplus"
+  :shortfall       => ""
+  :surplus         => " without more shortfall"
+  :missing_reserve => " without more shortfall or surplus"
+  :cost            => " without more shortfall, surplus or missing reserve"
 }
 
 // Says how much better a plan could be, on each aim that isn't fully met.
@@ -138,11 +139,12 @@ fn verdict(finding: Finding, aim: Aim) -> Text {
   subject = "The {noun(aim)} of {amount_text(aim, amount)}"
   if not finding.is_settled(aim) {
     bound = amount_text(aim, finding.bounds[Int(aim)])
-    return "{subject} might be cut, but not below {bound}. A higher --effort searches longer."
+    return "{subject} might be cut, but not below {bound}{proviso(aim)}."
+      + " A higher --effort searches longer."
   }
 
   if aim is :cost {
-    return "{subject} is within 0.01% of the least possible with as much cover."
+    return "{subject} is within 0.01% of the least possible{proviso(aim)}."
   }
 
   "{subject} is unavoidable{proviso(aim)}."

@@ -37,8 +37,8 @@ test "the sheet shows each hour, the orders, the trouble and the cost" {
 
     The shortfall of 10 MWh is unavoidable.
     The surplus of 5 MWh is unavoidable without more shortfall.
-    The missing reserve of 65 MWh might be cut, but not below 60 MWh. A higher --effort searches longer.
-    The cost of 1,953.50 is within 0.01% of the least possible with as much cover.
+    The missing reserve of 65 MWh might be cut, but not below 60 MWh without more shortfall or surplus. A higher --effort searches longer.
+    The cost of 1,953.50 is within 0.01% of the least possible without more shortfall, surplus or missing reserve.
 
     """
 }

@@ -118,23 +118,27 @@ def audit_units(units, rows, orders, costs):
     return total
 
 
-SETTLED = {
-    "shortfall": "is unavoidable.",
-    "surplus": "is unavoidable without more shortfall.",
-    "missing reserve": "is unavoidable without more shortfall or surplus.",
-    "cost": "is within 0.01% of the least possible with as much cover.",
+PROVISOS = {
+    "shortfall": "",
+    "surplus": " without more shortfall",
+    "missing reserve": " without more shortfall or surplus",
+    "cost": " without more shortfall, surplus or missing reserve",
 }
 
 
 def audit_verdicts(amounts, lines):
     """Checks that each amount but 0 has its line. Whether a better plan exists isn't known here."""
-    unmet = [(aim, amount) for aim, amount in zip(SETTLED, amounts) if amount > 0]
+    unmet = [(aim, amount) for aim, amount in zip(PROVISOS, amounts) if amount > 0]
     for (aim, amount), line in zip(unmet, lines, strict=True):
         subject = f"The {aim} of " + (f"{amount:,.2f} " if aim == "cost" else f"{amount:,} MWh ")
         assert line.startswith(subject)
         verdict = line.removeprefix(subject)
-        if verdict != SETTLED[aim]:
-            bound = re.fullmatch(r"might be cut, but not below (\S+)( MWh)?\. A higher --effort searches longer\.", verdict)
+        settled = "is within 0.01% of the least possible" if aim == "cost" else "is unavoidable"
+        if verdict != f"{settled}{PROVISOS[aim]}.":
+            bound = re.fullmatch(
+                rf"might be cut, but not below (\S+)( MWh)?{PROVISOS[aim]}\. A higher --effort searches longer\.",
+                verdict,
+            )
             assert bound and 0 <= Decimal(bound[1].replace(",", "")) < amount
 
 
