@@ -245,14 +245,22 @@ def expect_every_figure_read(units, forecast, sheet):
         raise AssertionError(f"nothing checks the last figure of ...{sheet[:figure.end()][-60:]!r}")
 
 
+def expect_lost(stdout):
+    command = [os.environ["PROGRAM"], EXAMPLE / "units.csv", EXAMPLE / "forecast.csv"]
+    lost = subprocess.run(command, stdout=stdout, stderr=subprocess.PIPE, text=True)
+    assert lost.returncode == 3 and "the sheet is incomplete" in lost.stderr, lost
+
+
 example = audit(EXAMPLE / "units.csv", EXAMPLE / "forecast.csv")
 assert "NO" not in example and "The cost of 386,340.00 is within 0.01%" in example
 
 if os.path.exists("/dev/full"):
     with open("/dev/full", "w") as full:
-        command = [os.environ["PROGRAM"], EXAMPLE / "units.csv", EXAMPLE / "forecast.csv"]
-        lost = subprocess.run(command, stdout=full, stderr=subprocess.PIPE, text=True)
-    assert lost.returncode == 3 and "the sheet is incomplete" in lost.stderr
+        expect_lost(full)
+
+reading_end, writing_end = os.pipe()
+os.close(reading_end)
+expect_lost(writing_end)
 
 hard_day = audit_station(copies=1, hours=24, low=0.05, high=1.1)
 assert re.search(r"The shortfall of \S+ MWh is unavoidable", hard_day)
