@@ -51,7 +51,7 @@ fn run(options: Options) -> Outcome {
   }
 
   finding = search.best_plan(station, options.effort * work_per_effort)
-  io.with_stdout(add => add(sheet.render(finding, forecast.labels))) catch e {
+  io.write_stdout(sheet.render(finding, forecast.labels)) catch e {
     fail Failure { outcome: :lost_output, message: "the sheet is incomplete: {e.text()}" }
   }
 
