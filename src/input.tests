@@ -40,6 +40,15 @@ test "a unit that can't exist is refused" {
     == "line 2: the unit isn't on, so output_mw has to be 0"
 }
 
+test "a name that only differs in case, or in what the sheet doesn't show, is the same name" {
+  twin = each("COAL 1", "Coal 1\u{a0}", "Coal\u{200e} 1")
+  expect fleet_problem(row + row.replace("Coal 1", twin))
+    == "line 3: an earlier unit has the same name"
+  expect fleet_problem(row.replace("Coal", "\u{e9}") + row.replace("Coal", "e\u{301}"))
+    == "line 3: an earlier unit has the same name"
+  expect fleet_problem(row.replace("Coal 1", "\u{a0}")) == "line 2: the unit has no name"
+}
+
 test "a number that's out of range, or too fine, is refused with its column" {
   expect fleet_problem(row.replace(",20,", each(",-1,", ",2.5,", ",1000001,", ",,")))
     .contains("ramp_mw")
