@@ -27,7 +27,7 @@ The spec leaves these open. Each has the answer that the program uses today.
 - Reserve is kept as far as it can be even in an hour that can't be made secure.
 - The trip that's shown for an hour is the one that would leave the most power lost, which may not be the largest unit's.
 - An hour with no demand and no output is secure.
-- A missing or repeated hour, two units with one name, or a present output outside the unit's range is refused.
+- A missing or repeated hour, two units with one name (in any case), or a present output outside the unit's range is refused.
 - Input is refused if the dearest conceivable plan would cost more than about 9 × 10^16.
 - Clock hours after the first midnight are shown as `06:00+1`.
 - Columns may come in any order and case, other columns are ignored, and semicolons or tabs may stand for commas.

@@ -1,5 +1,6 @@
 // Reads the units and the forecast from CSV, and refuses what can't be true.
 import csv
+import unicode
 import ./units { Hours, Megawatts, Start, State, Unit }
 
 pub type Money = Decimal(2)
@@ -53,8 +54,11 @@ data UnitRow {
 
 UnitRow is csv.Csv
 
+// Names are compared as the sheet's tables show them, since that's all that the shift can go by.
+fn UnitRow.name_key(self) -> Text { unicode.name_key(unicode.format_table([[@name]], [])) }
+
 fn UnitRow.problem(self) -> Str? {
-  if @name.is_empty() { return "the unit has no name" }
+  if @name_key().is_empty() { return "the unit has no name" }
   if @min_mw > @max_mw { return "min_mw is above max_mw" }
   if @state is :on and not (@min_mw <= @output_mw <= @max_mw) {
     return "the unit is on, so output_mw has to be from min_mw to max_mw"
@@ -89,8 +93,7 @@ pub fn read_fleet(text: Str) -> List<Unit> {
   var fleet = List<Unit>(), names = Set<Text>()
   each_row<UnitRow>(text, (row, line) => {
     if row.problem() is some(problem) { fail invalid_at(line, problem) }
-    if names.has(row.name) { fail invalid_at(line, "an earlier unit has the same name") }
-    names.add(row.name)
+    if not names.add(row.name_key()) { fail invalid_at(line, "an earlier unit has the same name") }
     fleet.push(row.unit())
   })
 
