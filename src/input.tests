@@ -56,6 +56,14 @@ test "a number that's out of range, or too fine, is refused with its column" {
     .contains("cost_per_mwh")
 }
 
+fn with_separator(separator: Str, rows: Str) -> Text { (header + rows).replace(",", separator) }
+
+test "a cost of 22.000 isn't read as 22" {
+  expect read_fleet(
+    with_separator(each("\t", ",", ";"), row.replace("800", "22.000"))
+  ) fails Invalid { .. }
+}
+
 test "a spreadsheet's file is read" {
   expect read_forecast("\u{feff}Hour; Demand_MW;note\r\n1; 50;x\r\n;;\r\n2;60;\r\n")
     == Forecast { labels: ["1", "2"], demand: [50, 60] }
