@@ -64,6 +64,24 @@ test "a cost of 22.000 isn't read as 22" {
   ) fails Invalid { .. }
 }
 
+test "a figure with marked thousands is read in full, or refused with its column" {
+  column = each(header.trim().split(',').list())
+  at = header.trim().split(',').list().find(column) else panic("it's from the header")
+  if column is "name" | "state" { return }
+
+  (separator, mark, last_digits) =
+    (each("\t", ",", ";"), each(".", ",", " ", "'"), each("000", "250", "255"))
+  var cells = row.trim().split(',').map(cell => copy cell)
+  cells[at] = "\"1{mark}{last_digits}\""
+  marked = read_fleet(header.replace(",", separator) + cells.join(separator)) catch e {
+    expect e.message.contains(column) and not e.message.contains("RecordOptions")
+    return
+  }
+
+  cells[at] = "1{last_digits}"
+  expect marked == read_fleet(header + cells.join(","))
+}
+
 test "a spreadsheet's file is read" {
   expect read_forecast("\u{feff}Hour; Demand_MW;note\r\n1; 50;x\r\n;;\r\n2;60;\r\n")
     == Forecast { labels: ["1", "2"], demand: [50, 60] }
