@@ -1,10 +1,26 @@
 // Reads the units and the forecast from CSV, and refuses what can't be true.
 import csv
 import unicode
-import ./units { Hours, Megawatts, Start, State, Unit }
+import ./units { Cents, Hours, Megawatts, Start, State, Unit }
 
 pub type Money = Decimal(2)
-type Price = Money where 0 <= it <= 1_000_000_000
+
+type Price { cents: Cents }
+
+Price is Shown {
+  fn text(self) -> Text { Money.units(@cents).text() }
+}
+
+Price is FromText {
+  misfit = "must be from 0 to a billion, with at most two decimals, as in 22000.50"
+
+  fn read(text: Str) -> Price? {
+    // Money would read 22.000 as 22, though in much of the world it's 22 thousand.
+    if text.cut('.').1 is some(decimals) and decimals.size > 2 { return none }
+    if text.bytes.any(byte => byte.is_letter()) { return none }  // It would take an exponent too.
+    Price { cents: try Cents.of((try Money.read(text)).units) }
+  }
+}
 
 pub data Invalid { message: Text }
 
@@ -76,10 +92,10 @@ fn UnitRow.unit(self) -> Unit {
     ramp: @ramp_mw,
     min_on: @min_on,
     min_off: @min_off,
-    energy_cost: @cost_per_mwh.units,
-    running_cost: @cost_per_hour.units,
-    hot_start: Start { cost: @hot_cost.units, warm_up: @hot_warm_up },
-    cold_start: Start { cost: @cold_cost.units, warm_up: @cold_warm_up },
+    energy_cost: @cost_per_mwh.cents,
+    running_cost: @cost_per_hour.cents,
+    hot_start: Start { cost: @hot_cost.cents, warm_up: @hot_warm_up },
+    cold_start: Start { cost: @cold_cost.cents, warm_up: @cold_warm_up },
     cold_after: @cold_after,
     state: match @state {
       :on => State.running(@hours, @output_mw)

@@ -24,8 +24,8 @@ test "each column goes to its own field" {
   expect read_fleet(header + row.replace("on,12,50", "ready_in,2,0"))[0].state == :warming(2)
 }
 
-fn fleet_problem(rows: Str) -> Text {
-  _ = read_fleet(header + rows) catch e { return e.message }
+fn fleet_problem(rows: Str, separator: Str = ",") -> Text {
+  _ = read_fleet(header.replace(",", separator) + rows) catch e { return e.message }
   "accepted"
 }
 
@@ -56,15 +56,12 @@ test "a number that's out of range, or too fine, is refused with its column" {
     .contains("cost_per_mwh")
 }
 
-fn with_separator(separator: Str, rows: Str) -> Text { (header + rows).replace(",", separator) }
-
 test "a cost of 22.000 isn't read as 22" {
-  expect read_fleet(
-    with_separator(each("\t", ",", ";"), row.replace("800", "22.000"))
-  ) fails Invalid { .. }
+  text = header + row.replace("800", "22.000")
+  expect read_fleet(text.replace(",", each("\t", ",", ";"))) fails Invalid { .. }
 }
 
-test "a figure with marked thousands is read in full, or refused with its column" {
+test "a figure with marked thousands is refused with its column" {
   column = each(header.trim().split(',').list())
   at = header.trim().split(',').list().find(column) else panic("it's from the header")
   if column is "name" | "state" { return }
@@ -73,13 +70,8 @@ test "a figure with marked thousands is read in full, or refused with its column
     (each("\t", ",", ";"), each(".", ",", " ", "'"), each("000", "250", "255"))
   var cells = row.trim().split(',').map(cell => copy cell)
   cells[at] = "\"1{mark}{last_digits}\""
-  marked = read_fleet(header.replace(",", separator) + cells.join(separator)) catch e {
-    expect e.message.contains(column) and not e.message.contains("RecordOptions")
-    return
-  }
-
-  cells[at] = "1{last_digits}"
-  expect marked == read_fleet(header + cells.join(","))
+  problem = fleet_problem(cells.join(separator), separator)
+  expect problem.contains(column) and not problem.contains("RecordOptions")
 }
 
 test "a spreadsheet's file is read" {
