@@ -93,3 +93,9 @@ test "the 0.01% is of the least cost, and not of the plan's" {
   plan = Plan.of(station, [schedule("1")]) else panic("it's allowed")
   expect Finding { plan, bounds: [0, 0, 1, cost - 1] }.is_settled(:cost) == is_within
 }
+
+test "a very long forecast of the greatest demand gets a plan" {
+  set_time_limit(300s)
+  station = Station { fleet: [nimble()], demand: List.filled(93_000, 1_000_000) }
+  expect best_plan(station, 0).plan.amount(:shortfall) == 93_000 * 999_900
+}
