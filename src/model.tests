@@ -1,5 +1,5 @@
 import random
-import ./samples { odd_station, random_plan }
+import ./samples { nimble, odd_station, random_plan }
 import ./solver/branching
 
 test "every plan is a solution, with the same score" (seed: u32) {
@@ -20,4 +20,26 @@ test "every solution is a plan, with the same cost" (seed: u32) {
 
   values = branching.minimize(program, model.values, branching.Limits { work: 1_000_000 }).values
   expect model.plan(values).cost().total() == programs.evaluate(model.amount(:cost), values)
+}
+
+fn always_fits(terms: [Term], program: Program) -> Bool {
+  most = terms.sum(term => i128(term.coefficient.abs()) * program.variables[term.variable].high)
+  most <= Int.max_value()
+}
+
+test "no sum in any program can overflow, for the largest stations that are accepted" {
+  set_time_limit(300s)
+  hour_count = each(92, 1000, 100_000)
+  energy_cost = min(Int.max_value() / hour_count / 1_000_000, 100_000_000_000)
+  unit = Unit { ..nimble(), min_output: 500_000, max_output: 1_000_000, energy_cost }
+  station = Station { fleet: [unit], demand: List.filled(hour_count, 1_000_000) }
+  expect station.can_be_priced()
+
+  model = Model.of(Plan.of(station, [List.filled(hour_count, Activity.off)]) else panic("it's off"))
+  for aim in Aim.all {
+    for program in [model.program_for(aim), model.blended_program(aim)] {
+      expect always_fits(program.objective, program)
+      expect program.constraints.all(constraint => always_fits(constraint.terms, program))
+    }
+  }
 }
