@@ -285,8 +285,9 @@ table weight(aim: Aim) -> Int {
   :cost            => 0
 }
 
-// The program for `aim`, with the later aims mixed into its objective. Its bounds mean nothing, but
-// it leads to good plans sooner, since the cost breaks the many ties between units.
+// The program for `aim`, with the later aims mixed into its objective if their sum fits. Its bounds
+// mean nothing, but it leads to good plans sooner, since the cost breaks the many ties between
+// units.
 pub fn Model.blended_program(self, aim: Aim) -> Program {
   if aim is :cost { return @program_for(aim) }
   dearest = @station.fleet.map(price_of_one_hour).max() else 0
@@ -300,6 +301,7 @@ pub fn Model.blended_program(self, aim: Aim) -> Program {
     objective += scaled(weight(later), @amount(later))
   }
 
+  if not @program.can_add_up(objective) { return @program_for(aim) }
   Program { ..@program_for(aim), objective }
 }
 

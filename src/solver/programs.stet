@@ -43,6 +43,16 @@ pub fn Program.range(self, terms: [Term]) -> (Int, Int) {
   (least, most)
 }
 
+// Whether the terms' sum fits in an Int, whatever their variables' values.
+pub fn Program.can_add_up(self, terms: [Term]) -> Bool {
+  most = terms.sum(term => {
+    variable = @variables[term.variable]
+    i128(term.coefficient.abs()) * max(variable.low.abs(), variable.high.abs())
+  })
+
+  most <= Int.max_value()
+}
+
 // Narrows the bounds to what each constraint leaves room for, and says whether any changed.
 fn Program.narrow(edit self) -> Bool {
   var has_changed = false
