@@ -43,3 +43,13 @@ test "no sum in any program can overflow, for the largest stations that are acce
     }
   }
 }
+
+fn terms_per_hour(unit: Unit, hour_count: Size) -> Int {
+  station = Station { fleet: [unit], demand: List.filled(hour_count, 0) }
+  constraints = Model.of(random_plan(station, 1)).program.constraints
+  constraints.sum(constraint => constraint.terms.size) / hour_count
+}
+
+test "a unit that never goes cold doesn't make a quarter's model huge" {
+  expect terms_per_hour(Unit { ..nimble(), cold_after: 1_000_000 }, 2160) < 200
+}
