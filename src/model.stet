@@ -6,13 +6,15 @@ import ./plans { Aim, Plan, Station }
 import ./solver/programs { Constraint, Program, Term, Variable }
 import ./units { Activity, Heat, Unit }
 
-// The variables of one unit in one hour. All but `extra` and `spare` are 0 or 1.
+// The variables that count one unit's orders over some hours in a row.
+pub data Tally { hours: Size, hot_starts: Size, cold_starts: Size, stops: Size }
+
+// The variables of one unit in one hour.
 pub data Slot {
-  running: Size,
-  hot_start: Size,
-  cold_start: Size,
-  stop: Size,
-  extra: Size,  // the output above the unit's minimum
+  running: Size,             // 0 or 1
+  orders: Tally,             // for this hour alone
+  longer: List<Tally> = [],  // those that begin with this hour, the shortest first
+  extra: Size,               // the output above the unit's minimum
   spare: Size,
 }
 
@@ -93,25 +95,72 @@ fn Model.add_slots(
     extra = if is_running { activity.output() - unit.min_output } else { 0 }
     slots.push(Slot {
       running: @add_variable(Int(must_run), 1, Int(is_running), :running),
-      hot_start: @add_variable(0, Int(may_start_hot), Int(action == :start(:hot)), :start),
-      cold_start: @add_variable(0, Int(may_start_cold), Int(action == :start(:cold)), :start),
-      stop: @add_variable(0, 1, Int(action == :stop), :start),
+      orders: Tally {
+        hours: 1,
+        hot_starts: @add_variable(0, Int(may_start_hot), Int(action == :start(:hot)), :start),
+        cold_starts: @add_variable(0, Int(may_start_cold), Int(action == :start(:cold)), :start),
+        stops: @add_variable(0, 1, Int(action == :stop), :start),
+      },
       extra: @add_variable(0, span(unit), extra, :output),
       spare: @add_variable(0, min(span(unit), unit.ramp), hours.spare(unit, activity), :spare),
     })
   }
 
+  @add_longer_tallies(edit slots, min(longest_time(unit), slots.size))
   slots
 }
 
-// The slots from `first` to `last`, as far as the forecast has them.
-fn between(slots: [Slot], first: Int, last: Int) -> [Slot] {
-  end = max(last + 1, 0)
-  slots[first.clamp(0, end)..end]
+fn longest_time(unit: Unit) -> Int {
+  warm_up = max(unit.hot_start.warm_up, unit.cold_start.warm_up)
+  max(max(unit.min_on, unit.min_off), max(unit.cold_after, warm_up))
 }
 
-fn Slot.start(self, heat: Heat) -> Size {
-  if heat is :hot { @hot_start } else { @cold_start }
+// The search is quickest if a rule lists each hour that it looks back over. But beyond this many,
+// that would take too much memory.
+const most_hours_listed = 168
+
+// `reach` is how far the unit's rules look back.
+fn Model.add_longer_tallies(edit self, edit slots: [Slot], reach: Int) {
+  if reach <= most_hours_listed { return }
+  var length = 8
+  while length <= reach {
+    for stretch in 0..slots.size / length {
+      first = stretch * length
+      parts = between(slots, first, first + length - 1)
+      slots[first].longer.push(Tally {
+        hours: length,
+        hot_starts: @add_sum(parts.map(tally => tally.hot_starts)),
+        cold_starts: @add_sum(parts.map(tally => tally.cold_starts)),
+        stops: @add_sum(parts.map(tally => tally.stops)),
+      })
+    }
+
+    length *= 8
+  }
+}
+
+fn Model.add_sum(edit self, variables: [Size]) -> Size {
+  terms = variables.flat_map(variable => times(1, variable))
+  sum = @add_variable(0, @program.range(terms).1, programs.evaluate(terms, @values), :total)
+  @at_most(terms, times(1, sum), is_exact: true)
+  sum
+}
+
+// Tallies that count each hour from `first` to `last` once, as far as the forecast has them.
+fn between(slots: [Slot], first: Int, last: Int) -> List<Tally> {
+  var tallies = List<Tally>(), hour = max(first, 0)
+  while hour <= last {
+    slot = slots[hour]
+    tally = slot.longer.last_where(longer => hour + longer.hours <= last + 1) else slot.orders
+    tallies.push(tally)
+    hour += tally.hours
+  }
+
+  tallies
+}
+
+fn Tally.starts(self, heat: Heat) -> Size {
+  if heat is :hot { @hot_starts } else { @cold_starts }
 }
 
 // How many times the unit comes on in the hours from `first` to `last`.
@@ -119,8 +168,8 @@ fn arrivals(unit: Unit, slots: [Slot], first: Int, last: Int) -> List<Term> {
   var terms = List<Term>()
   for heat in Heat.all {
     warm_up = unit.start(heat).warm_up
-    for slot in between(slots, first - warm_up, last - warm_up) {
-      terms += times(1, slot.start(heat))
+    for tally in between(slots, first - warm_up, last - warm_up) {
+      terms += times(1, tally.starts(heat))
     }
   }
 
@@ -132,7 +181,7 @@ fn warming(unit: Unit, slots: [Slot], hour: Size) -> List<Term> {
   var terms = List<Term>()
   for heat in Heat.all {
     first = hour - unit.start(heat).warm_up + 1
-    for slot in between(slots, first, hour) { terms += times(1, slot.start(heat)) }
+    for tally in between(slots, first, hour) { terms += times(1, tally.starts(heat)) }
   }
 
   if unit.state is :warming(hours_left) and hour < hours_left { terms += times(1, one) }
@@ -140,7 +189,7 @@ fn warming(unit: Unit, slots: [Slot], hour: Size) -> List<Term> {
 }
 
 fn stops(slots: [Slot], first: Int, last: Int) -> List<Term> {
-  between(slots, first, last).map(slot => Term { coefficient: 1, variable: slot.stop })
+  between(slots, first, last).map(tally => Term { coefficient: 1, variable: tally.stops })
 }
 
 fn running_before(unit: Unit, slots: [Slot], hour: Size) -> List<Term> {
@@ -159,7 +208,7 @@ fn Model.add_timing_rules(edit self, unit: Unit, slots: [Slot], hour: Size) {
   (min_on, min_off) = (max(unit.min_on, 1), max(unit.min_off, 1))
   before = running_before(unit, slots, hour)
   @at_most(
-    running + times(1, slot.stop),
+    running + times(1, slot.orders.stops),
     before + arrivals(unit, slots, hour, hour),
     is_exact: true,
   )
@@ -175,8 +224,9 @@ fn Model.add_timing_rules(edit self, unit: Unit, slots: [Slot], hour: Size) {
     recent += times(1, one)
   }
 
-  @at_most(times(1, slot.hot_start), recent)
-  @at_most(recent + times(recent.size, slot.cold_start), times(recent.size, one))
+  @at_most(times(1, slot.orders.hot_starts), recent)
+  most_stops = @program.range(recent).1
+  @at_most(recent + times(most_stops, slot.orders.cold_starts), times(most_stops, one))
 }
 
 // These are worded to be tight when a unit is partly on, which is what keeps the search short.
@@ -190,7 +240,7 @@ fn Model.add_output_rules(edit self, unit: Unit, slots: [Slot], hour: Size) {
   // Whether this is the first or the last hour of a run. A run of one hour is both, but counts
   // once.
   var at_edge = copy arrival
-  if unit.min_on > 1 and hour + 1 < slots.size { at_edge += times(1, slots[hour + 1].stop) }
+  if unit.min_on > 1 and hour + 1 < slots.size { at_edge += times(1, slots[hour + 1].orders.stops) }
 
   capacity = times(span(unit), slot.running)
   @at_most(
@@ -204,7 +254,7 @@ fn Model.add_output_rules(edit self, unit: Unit, slots: [Slot], hour: Size) {
   @at_most(extra + scaled(span(unit) - edge, at_edge), capacity)
   @at_most(extra + scaled(ramp - edge, arrival), before + times(ramp, slot.running))
   @at_most(
-    before + times(ramp - edge, slot.stop),
+    before + times(ramp - edge, slot.orders.stops),
     extra + scaled(ramp, running_before(unit, slots, hour)),
   )
 }
@@ -257,7 +307,9 @@ fn Model.cost(self) -> List<Term> {
     for slot in @slots[at] {
       terms += times(unit.running_cost + unit.min_output * unit.energy_cost, slot.running)
       terms += times(unit.energy_cost, slot.extra)
-      for heat in Heat.all { terms += times(unit.start(heat).cost, slot.start(heat)) }
+      for heat in Heat.all {
+        terms += times(unit.start(heat).cost, slot.orders.starts(heat))
+      }
     }
   }
 

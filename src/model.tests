@@ -2,24 +2,31 @@ import random
 import ./samples { nimble, odd_station, random_plan }
 import ./solver/branching
 
-test "every plan is a solution, with the same score" (seed: u32) {
-  plan = random_plan(odd_station(seed, 3, 10), seed)
+fn expect_solution(plan: Plan) {
   model = Model.of(plan)
   expect model.program.allows(model.values)
   expect Aim.all.map(aim => programs.evaluate(model.amount(aim), model.values)) == plan.score()
   expect model.plan(model.values).schedules == plan.schedules
 }
 
+test "every plan is a solution, with the same score" (seed: u32) {
+  expect_solution(random_plan(odd_station(seed, 3, 10), seed))
+}
+
 // A random objective drives the solution into corners that no real aim would.
-test "every solution is a plan, with the same cost" (seed: u32) {
-  model = Model.of(random_plan(odd_station(seed, 1, 7), seed))
+fn expect_plan(station: Station, seed: Int, work: Int) {
+  model = Model.of(random_plan(station, seed))
   var program = model.program, rng = random.new(seed)
   for variable in 0..program.variables.size {
     program.objective += times(rng.between(-5, 5), variable)
   }
 
-  values = branching.minimize(program, model.values, branching.Limits { work: 1_000_000 }).values
+  values = branching.minimize(program, model.values, branching.Limits { work }).values
   expect model.plan(values).cost().total() == programs.evaluate(model.amount(:cost), values)
+}
+
+test "every solution is a plan, with the same cost" (seed: u32) {
+  expect_plan(odd_station(seed, 1, 7), seed, 1_000_000)
 }
 
 fn always_fits(terms: [Term], program: Program) -> Bool {
@@ -69,4 +76,22 @@ test "the model stays in proportion to the forecast, however long a unit's times
   set_time_limit(120s)
   unit = with_long_times(odd_station(seed, 1, 0).fleet[0], 4000, seed)
   expect terms_per_hour(unit, 4000) < 1500
+}
+
+test "plans and solutions still match where rules look back over longer tallies" (seed: u32) {
+  set_time_limit(120s)
+  var station = odd_station(seed, 1, 600)
+  station.fleet[0] = with_long_times(station.fleet[0], 400, seed)
+  expect_solution(random_plan(station, seed))
+  expect_plan(station, seed, 200_000_000)
+}
+
+test "tallies count each hour of a stretch just once" (first: u8, length: u8) {
+  station = Station { fleet: [Unit { ..nimble(), cold_after: 512 }], demand: List.filled(512, 0) }
+  plan = random_plan(station, 1)
+  model = Model.of(plan)
+  last = Int(first) + length - 1
+  expect between(model.slots[0], first, last).sum(tally => tally.hours) == length
+  expect programs.evaluate(stops(model.slots[0], first, last), model.values)
+    == plan.orders(0).count(order => order.action is :stop and first <= order.hour <= last)
 }
