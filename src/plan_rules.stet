@@ -2,6 +2,13 @@
 // someone who's checking the sheet would, and uses none of the code that works those out.
 part of plans
 
+// Each unit has a schedule for the whole forecast, which keeps its rules.
+pub spec fn can_all_follow(station: Station, schedules: [List<Activity>]) -> Bool {
+  schedules.size == station.fleet.size and every at, schedule in schedules {
+    schedule.size == station.demand.size and units.keeps_rules(station.fleet[at], schedule)
+  }
+}
+
 // What each unit does in that hour.
 pub spec fn column(plan: Plan, hour: Int) -> [Activity] {
   require 0 <= hour < plan.station.demand.size

@@ -26,6 +26,7 @@ pub type Plan { pub readonly station: Station, pub readonly schedules: List<List
 // The only way to make a Plan. Returns none if a schedule is missing or breaks its unit's rules.
 pub fn Plan.of(station: Station, take schedules: List<List<Activity>>) -> Plan? {
   claim if result is some(plan) { plan.station == station and plan.schedules == old schedules }
+  claim (result is not none) == can_all_follow(station, old schedules)
 
   if schedules.size != station.fleet.size { return none }
   for at, schedule in schedules {
