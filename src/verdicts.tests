@@ -1,10 +1,11 @@
 // Compares the sheet's closing lines with other plans, and with the known best for hundreds of
 // megawatts over a whole day.
 import ./known_best
-import ./plans { Aim, Station }
+import ./plans { Aim, Plan, Station }
 import ./samples { day_station, odd_station, random_plan }
 import ./search { Finding }
 import ./sheet
+import ./units
 
 // What the sheet says of an aim. It has no line for one that's fully met.
 type Verdict = unsaid | unavoidable | within_tolerance | not_below(Int)
@@ -115,15 +116,9 @@ test "the verdicts are true on any day, after any amount of work" (seed: u32, ef
   expect_true_verdicts(finding, known_best.best_score(station))
 }
 
-test "a verdict is true of any plan that meets the conditions in its own words" (
-  seed: u32,
-  work: u16,
-) {
-  set_time_limit(120s)
-  station = odd_station(seed, 2, 3)
-  finding = search.best_plan(station, work)
+// `rivals` has the scores of other plans for the same station.
+fn expect_true_as_worded(finding: Finding, rivals: [List<Int>]) {
   (text, score) = (sheet_of(finding), finding.plan.score())
-  rivals = List.filled_by(100, at => random_plan(station, at).score())
   for aim in Aim.all {
     line = line_about(text, aim) else continue
     conditions = line.cut_text(" without more ").1 else ""
@@ -133,4 +128,33 @@ test "a verdict is true of any plan that meets the conditions in its own words" 
       expect_true(read_verdict(text, aim), score[Int(aim)], rival[Int(aim)])
     }
   }
+}
+
+test "a verdict is true of any plan that meets its own conditions" (seed: u32, work: u16) {
+  set_time_limit(120s)
+  station = odd_station(seed, 2, 3)
+  rivals = List.filled_by(100, at => random_plan(station, at).score())
+  expect_true_as_worded(search.best_plan(station, work), rivals)
+}
+
+// No best is known for so many slow units. But the order of the units changes the search's path.
+test "two searches of a station of eight units don't contradict each other" {
+  set_time_limit(300s)
+  station = day_station(each(0..6), 6, 2)
+  brief = search.best_plan(station, 30_000_000)
+  longer = search.best_plan(Station { ..station, fleet: station.fleet.reversed() }, 300_000_000)
+  expect_true_as_worded(brief, [longer.plan.score()])
+  expect_true_as_worded(longer, [brief.plan.score()])
+}
+
+test "a demand that some plan for eight units meets exactly is met exactly" {
+  set_time_limit(300s)
+  seed = each(0..6)
+  plan = random_plan(day_station(seed, 6, 2), seed)
+  demand = plan.all_hours().map(hour => units.Megawatts(hour.balance.output + hour.balance.surplus))
+  known =
+    Plan.of(Station { ..plan.station, demand }, plan.schedules) else panic("the units are the same")
+  finding = search.best_plan(known.station, 300_000_000)
+  expect finding.plan.score()[..2] == [0, 0]
+  expect_true_as_worded(finding, [known.score()])
 }
