@@ -58,11 +58,14 @@ The search is by branch and bound, and its work is limited, so the sheet's last 
 of those is unavoidable or how much lower it might be. `--effort N` allows roughly N seconds for each
 one that's hard to settle, and is 10 by default. The same files and effort give the same sheet.
 
-The example takes under a second. On generated stations of 4 to 100 units and 24 to 168 hours, the
-default took up to 25 seconds and settled all three megawatt figures. The cost was shown to be within
-about 2% of the least, except for 100 units over a whole week, where the gap was 10%. But a small station
-can be hard too: with three units whose minimums force a surplus, the default may leave the missing
-reserve unsettled, or a gap of 10% on the cost.
+The example takes under a second. On 120 generated days for 3 to 12 units, the default took up to 26
+seconds. It always settled the shortfall and the surplus, and the missing reserve in all but four. The
+cost was settled in about three in four, and the gap was otherwise up to 11%.
+
+With 30 units or more, or a whole week, the default can take 40 seconds, and often leaves the surplus
+unsettled if the nights are very low. For one week of 60 units it left 14,382 MWh, and `--effort 60` cut
+that to 5,095. So read the sheet's last lines. Memory grows with the units times the hours, and is about
+0.6 GB for six units over a year.
 
 ## What's proved, and what's tested
 The proofs begin with the units and the demand as they were read, and end with the figures that are
@@ -93,8 +96,10 @@ the search ever proposed a plan that broke one of these, the program would stop 
   It works in floating point. It's compared with trying every schedule, for up to three tiny units over
   five hours. Its printed verdicts are also compared with the exact best for a whole day, on three to five
   units of up to 400 MW, of which at most two are held back by their ramp rates. That includes searches
-  that are cut short, and prices that nearly tie. No best is known for a larger station.
+  that are cut short, and prices that nearly tie. No best is known for a larger station, so with eight
+  units the verdicts are only set against other plans.
 - Reading the files, and printing the sheet. test/audit.py checks every figure but a "not below" against
   the input files alone, for up to 102 units over a week, and for 300 small stations with odd figures.
-- That the search never stops on an error of its own, and that the costs of an accepted input can't
+- That the search never stops on an error of its own, and that the sums for an accepted input can't
   overflow.
+- That memory stays in proportion to the input and the effort.
