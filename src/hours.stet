@@ -1,5 +1,5 @@
 // How one hour stands: whether demand is met, and whether a trip could be made good.
-import ./units { Activity, Megawatts, Unit }
+import ./units { Activity, Megawatts }
 
 // `output` is the power that goes to meet demand, so the units give `output + surplus` in all.
 pub data Balance { demand: Int, output: Int, shortfall: Int, surplus: Int }
@@ -12,8 +12,11 @@ pub fn balance(demand: Megawatts, activities: [Activity]) -> Balance {
   Balance { demand, output, shortfall: demand - output, surplus: generated - output }
 }
 
+// What a unit can be counted on for in this hour. A notice may have lowered its maximum.
+pub data Rating { max_output: Megawatts, ramp: Megawatts }
+
 // What a unit could add within the hour if another one tripped.
-pub fn spare(unit: Unit, activity: Activity) -> Int {
+pub fn spare(unit: Rating, activity: Activity) -> Int {
   if activity is :running(output) { min(unit.max_output - output, unit.ramp) } else { 0 }
 }
 
@@ -24,7 +27,7 @@ pub fn Trip.missing_reserve(self) -> Int { max(@lost - @cover, 0) }
 
 // The worst trip is usually that of the largest output. But a unit takes its own spare capacity
 // with it, so a smaller one can be harder to replace. If every trip is covered, both figures are 0.
-pub fn worst_trip(fleet: [Unit], activities: [Activity]) -> Trip {
+pub fn worst_trip(fleet: [Rating], activities: [Activity]) -> Trip {
   require fleet.size == activities.size
   claim (result.lost <= result.cover) == survives_any_trip(fleet, activities)
   claim is_worst_trip(result, fleet, activities)
@@ -57,7 +60,7 @@ pub fn worst_trip(fleet: [Unit], activities: [Activity]) -> Trip {
 pub data Hour { balance: Balance, trip: Trip, is_secure: Bool }
 
 // `activities` has what each unit of the fleet does in this hour.
-pub fn assess(fleet: [Unit], demand: Megawatts, activities: [Activity]) -> Hour {
+pub fn assess(fleet: [Rating], demand: Megawatts, activities: [Activity]) -> Hour {
   require fleet.size == activities.size
   claim is_balanced(result.balance, demand, activities)
   claim result.is_secure
@@ -85,28 +88,28 @@ pub spec fn is_balanced(standing: Balance, demand: Int, activities: [Activity]) 
 }
 
 // The most that a unit could be giving an hour after a trip.
-spec fn reach(unit: Unit, activity: Activity) -> Int {
+spec fn reach(unit: Rating, activity: Activity) -> Int {
   if activity is :running(output) { min(output + unit.ramp, unit.max_output) } else { 0 }
 }
 
-pub spec fn survives_any_trip(fleet: [Unit], activities: [Activity]) -> Bool {
+pub spec fn survives_any_trip(fleet: [Rating], activities: [Activity]) -> Bool {
   every lost in 0..fleet.size { survives_trip(fleet, activities, lost) }
 }
 
 // Without this unit, the rest could give as much as all of them give now.
-spec fn survives_trip(fleet: [Unit], activities: [Activity], lost: Int) -> Bool {
+spec fn survives_trip(fleet: [Rating], activities: [Activity], lost: Int) -> Bool {
   total_reach = range_list(0, fleet.size).sum(i => reach(fleet[i], activities[i]))
   total_reach - reach(fleet[lost], activities[lost]) >= generation(activities)
 }
 
 // What the other units could add if this one tripped.
-spec fn cover_for(fleet: [Unit], activities: [Activity], lost: Int) -> Int {
+spec fn cover_for(fleet: [Rating], activities: [Activity], lost: Int) -> Int {
   range_list(0, fleet.size)
     .sum(i => if i == lost { 0 } else { reach(fleet[i], activities[i]) - given(activities[i]) })
 }
 
 // The most power that would stay lost after a trip of one of the first `count` units.
-pub spec fn worst_gap(fleet: [Unit], activities: [Activity], count: Int) -> Int {
+pub spec fn worst_gap(fleet: [Rating], activities: [Activity], count: Int) -> Int {
   require count <= fleet.size == activities.size
   claim result >= 0
 
@@ -115,12 +118,12 @@ pub spec fn worst_gap(fleet: [Unit], activities: [Activity], count: Int) -> Int 
   max(worst_gap(fleet, activities, count - 1), gap)
 }
 
-spec fn is_trip_of(trip: Trip, fleet: [Unit], activities: [Activity], lost: Int) -> Bool {
+spec fn is_trip_of(trip: Trip, fleet: [Rating], activities: [Activity], lost: Int) -> Bool {
   trip.lost == given(activities[lost]) and trip.cover == cover_for(fleet, activities, lost)
 }
 
 // Both figures belong to the trip of one unit, and no other trip would leave more power lost.
-pub spec fn is_worst_trip(trip: Trip, fleet: [Unit], activities: [Activity]) -> Bool {
+pub spec fn is_worst_trip(trip: Trip, fleet: [Rating], activities: [Activity]) -> Bool {
   trip.lost - trip.cover == worst_gap(fleet, activities, fleet.size)
     and if trip.lost > trip.cover {
       any lost in 0..fleet.size { is_trip_of(trip, fleet, activities, lost) }
@@ -129,7 +132,7 @@ pub spec fn is_worst_trip(trip: Trip, fleet: [Unit], activities: [Activity]) -> 
     }
 }
 
-proof fn cover_is_all_but_own(fleet: [Unit], activities: [Activity], lost: Size) {
+proof fn cover_is_all_but_own(fleet: [Rating], activities: [Activity], lost: Size) {
   require lost < fleet.size == activities.size
 
   spec total_reach = range_list(0, fleet.size).sum(i => reach(fleet[i], activities[i]))

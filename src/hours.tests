@@ -1,4 +1,6 @@
-import ./samples { nimble, schedule }
+import ./samples { schedule }
+
+fn nimble() -> Rating { Rating { max_output: 100, ramp: 100 } }
 
 test "a shortfall and a surplus are each kept apart from the output" {
   expect balance(90, schedule("50 w 40"))
@@ -19,12 +21,12 @@ test "an hour is secure up to the last megawatt of spare capacity" {
 test "a unit that's off, warming or slow is no cover" {
   expect not assess([nimble(), nimble()], 10, schedule(each("10 -", "10 w"))).is_secure
 
-  slow = Unit { ..nimble(), ramp: 9 }
+  slow = Rating { ..nimble(), ramp: 9 }
   expect worst_trip([nimble(), slow], schedule("10 0")) == Trip { lost: 10, cover: 9 }
 }
 
 test "a smaller unit can be the harder one to replace" {
-  fleet = [Unit { ..nimble(), max_output: 50 }, nimble()]
+  fleet = [Rating { ..nimble(), max_output: 50 }, nimble()]
   expect worst_trip(fleet, schedule("50 10")) == Trip { lost: 10, cover: 0 }
 }
 

@@ -42,7 +42,7 @@ pub fn Model.of(plan: Plan) -> Model {
   var model = Model { station: plan.station }
   _ = model.add_variable(1, 1, 1, :running)
   for at, unit in plan.station.fleet {
-    slots = model.add_slots(unit, plan.schedules[at], plan.orders(at))
+    slots = model.add_slots(plan, at)
     for hour in 0..slots.size {
       model.add_timing_rules(unit, slots, hour)
       model.add_output_rules(unit, slots, hour)
@@ -76,12 +76,9 @@ fn Model.at_most(edit self, left: [Term], right: [Term], is_exact: Bool = false)
 
 fn span(unit: Unit) -> Int { unit.max_output - unit.min_output }
 
-fn Model.add_slots(
-  edit self,
-  unit: Unit,
-  schedule: [Activity],
-  orders: [plans.Order],
-) -> List<Slot> {
+fn Model.add_slots(edit self, plan: Plan, unit_index: Size) -> List<Slot> {
+  (unit, schedule) = (plan.station.fleet[unit_index], plan.schedules[unit_index])
+  orders = plan.orders(unit_index)
   var slots = List<Slot>()
   for hour, activity in schedule {
     action = orders.first_where(order => order.hour == hour)?.action
@@ -93,6 +90,7 @@ fn Model.add_slots(
     may_start_hot = may_start and hour + unit.hot_start.warm_up < schedule.size
     may_start_cold = may_start and hour + unit.cold_start.warm_up < schedule.size
     extra = if is_running { activity.output() - unit.min_output } else { 0 }
+    spare = hours.spare(plan.station.rating(unit_index, hour), activity)
     slots.push(Slot {
       running: @add_variable(Int(must_run), 1, Int(is_running), :running),
       orders: Tally {
@@ -102,7 +100,7 @@ fn Model.add_slots(
         stops: @add_variable(0, 1, Int(action == :stop), :start),
       },
       extra: @add_variable(0, span(unit), extra, :output),
-      spare: @add_variable(0, min(span(unit), unit.ramp), hours.spare(unit, activity), :spare),
+      spare: @add_variable(0, min(span(unit), unit.ramp), spare, :spare),
     })
   }
 

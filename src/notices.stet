@@ -52,3 +52,11 @@ pub fn Notices.limit(self, unit: Size, hour: Size) -> Limit {
   by_hour = @limits.get(unit) else return Limit {}
   by_hour.get(hour) else Limit {}
 }
+
+pub fn Notices.allow(self, unit: Size, schedule: [Activity]) -> Bool {
+  for hour, activity in schedule {
+    if not @limit(unit, hour).allows(activity) { return false }
+  }
+
+  true
+}

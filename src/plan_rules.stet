@@ -16,10 +16,17 @@ pub spec fn column(plan: Plan, hour: Int) -> [Activity] {
   plan.schedules.map(schedule => schedule[hour])
 }
 
+// What each unit can be counted on for in that hour.
+pub spec fn ratings(plan: Plan, hour: Int) -> [Rating] {
+  require 0 <= hour < plan.station.demand.size
+
+  range_list(0, plan.station.fleet.size).map(at => plan.station.rating(at, hour))
+}
+
 pub spec fn is_true_of_hour(standing: Hour, plan: Plan, hour: Int) -> Bool {
   require 0 <= hour < plan.station.demand.size
 
-  (fleet, activities) = (plan.station.fleet, column(plan, hour))
+  (fleet, activities) = (ratings(plan, hour), column(plan, hour))
   hours.is_balanced(standing.balance, plan.station.demand[hour], activities)
     and standing.is_secure
       == (standing.balance.shortfall == 0 and hours.survives_any_trip(fleet, activities))

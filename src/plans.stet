@@ -1,11 +1,22 @@
-// A plan for the whole forecast, which keeps every unit's rules, and what it costs.
+// A plan for the whole forecast, which keeps every unit's rules and notices, and what it costs.
 part plan_rules
 
-import ./hours { Hour }
+import ./hours { Hour, Rating }
+import ./notices { Notices }
 import ./units { Activity, Heat, Megawatts, Unit }
 
 // `demand` has one figure for each hour.
-pub data Station { fleet: List<Unit>, demand: List<Megawatts> }
+pub data Station { fleet: List<Unit>, demand: List<Megawatts>, notices: Notices = Notices.of([]) }
+
+pub fn Station.rating(self, unit_index: Size, hour: Size) -> Rating {
+  require unit_index < @fleet.size
+
+  unit = @fleet[unit_index]
+  Rating {
+    max_output: min(unit.max_output, @notices.limit(unit_index, hour).most),
+    ramp: unit.ramp,
+  }
+}
 
 // Whether even the dearest plan's cost, in cents, fits in an Int.
 pub fn Station.can_be_priced(self) -> Bool {
@@ -23,7 +34,8 @@ pub type Plan { pub readonly station: Station, pub readonly schedules: List<List
   claim every schedule in @schedules { schedule.size == @station.demand.size }
   claim every at, schedule in @schedules { units.keeps_rules(@station.fleet[at], schedule) }
 
-// The only way to make a Plan. Returns none if a schedule is missing or breaks its unit's rules.
+// The only way to make a Plan. Returns none if a schedule is missing or breaks its unit's rules or
+// notices.
 pub fn Plan.of(station: Station, take schedules: List<List<Activity>>) -> Plan? {
   claim if result is some(plan) { plan.station == station and plan.schedules == old schedules }
   claim (result is not none) == can_all_follow(station, old schedules)
@@ -32,6 +44,7 @@ pub fn Plan.of(station: Station, take schedules: List<List<Activity>>) -> Plan? 
   for at, schedule in schedules {
     if schedule.size != station.demand.size { return none }
     if not station.fleet[at].can_follow(schedule) { return none }
+    if not station.notices.allow(at, schedule) { return none }
   }
 
   Plan { station, schedules }
@@ -49,7 +62,8 @@ pub fn Plan.hour(self, hour: Size) -> Hour {
   require hour < @station.demand.size
   claim is_true_of_hour(result, self, hour)
 
-  hours.assess(@station.fleet, @station.demand[hour], @activities(hour))
+  fleet = List.filled_by(@station.fleet.size, at => @station.rating(at, hour))
+  hours.assess(fleet, @station.demand[hour], @activities(hour))
 }
 
 pub fn Plan.all_hours(self) -> List<Hour> {
@@ -132,7 +146,8 @@ pub fn Plan.amount(self, aim: Aim) -> Int {
   claim if aim is :shortfall { result == forecast.sum(hour => max(-excess(self, hour), 0)) }
   claim if aim is :surplus { result == forecast.sum(hour => max(excess(self, hour), 0)) }
   claim if aim is :missing_reserve {
-    result == forecast.sum(hour => hours.worst_gap(fleet, column(self, hour), fleet.size))
+    result
+      == forecast.sum(hour => hours.worst_gap(ratings(self, hour), column(self, hour), fleet.size))
   }
 
   claim if aim is :cost {

@@ -1,4 +1,4 @@
-import ./samples { nimble, schedule }
+import ./samples { nimble, notice, schedule }
 import ./units { Start }
 
 test "a plan needs a whole schedule for each unit, which the unit can follow" {
@@ -42,4 +42,19 @@ test "a start that's under way isn't charged again" {
 
 test "the score has the shortfall, the surplus, the missing reserve and the cost" {
   expect plan_of(nimble(), [10, 10], "7 12").score() == [3, 2, 19, 19_000]
+}
+
+test "a plan has to keep each unit's notices" {
+  outage = Notices.of([notice(:out, 1, 1)])
+  station = Station { fleet: [nimble(), nimble()], demand: [5, 5], notices: outage }
+  expect Plan.of(station, [schedule("5 -"), schedule("- 5")]) is not none
+  expect Plan.of(station, [schedule("- 5"), schedule("5 -")]) is none
+}
+
+test "a unit is cover only up to its max, and only in that notice's hours" {
+  derates = Notices.of([notice(:max(50), 1, 1), notice(:max(49), 2, 2), notice(:max(500), 3, 3)])
+  station = Station { fleet: [nimble(), nimble()], demand: [50, 50, 50, 101], notices: derates }
+  plan = Plan.of(station, [schedule("10 10 10 10"), schedule("40 40 40 91")]) else panic("allowed")
+  expect plan.all_hours().map(hour => hour.is_secure) == [true, true, false, false]
+  expect plan.hour(2).trip == hours.Trip { lost: 40, cover: 39 }
 }

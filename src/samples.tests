@@ -1,5 +1,6 @@
 // Units and stations for the tests to share.
 import random
+import ./notices { Kind, Notice }
 import ./plans { Plan, Station }
 import ./units { Activity, Start, State, Unit }
 
@@ -28,6 +29,11 @@ fn activity(word: Str) -> Activity {
   if word == "-" { return :off }
   if word == "w" { return :warming }
   :running(word.to_int() else panic("not an output"))
+}
+
+// A notice for the fleet's first unit.
+pub fn notice(kind: Kind, first: Size, last: Size) -> Notice {
+  Notice { unit: 0, kind, first, last }
 }
 
 // A station with small, odd figures, such as no ramp at all or a cold start that's the quicker one.
