@@ -1,5 +1,6 @@
 // The best score that a small station can have, by trying everything. It's written from SPEC.md and
 // NOTES.md, and calls none of the program's code.
+import ./notices { Kind }
 import ./plans { Station }
 import ./units { Unit }
 
@@ -47,6 +48,36 @@ pub fn moves_from(unit: Unit, now: Position) -> List<Move> {
   start = if now.hours >= unit.cold_after { unit.cold_start } else { unit.hot_start }
   if now.hours >= unit.min_off { moves += starts(unit, start.warm_up, start.cost) }
   moves
+}
+
+// The notices that one unit has in one hour.
+pub fn kinds_for(station: Station, unit: Size, hour: Size) -> List<Kind> {
+  station.notices.list
+    .filter(notice => notice.unit == unit and notice.first <= hour <= notice.last)
+    .map(notice => notice.kind)
+}
+
+// `position` is the unit's as the hour ends.
+pub fn keeps(kinds: [Kind], position: Position) -> Bool {
+  kinds.all(kind => match kind {
+    :out => not position.is_running and position.wait is none
+    :max(most) => position.output <= most
+    :run(least) => position.is_running and position.output >= (least else 0)
+  })
+}
+
+// The first hour that the unit has no way to get through without breaking a notice.
+pub fn first_broken_hour(station: Station, at: Size) -> Size? {
+  unit = station.fleet[at]
+  var positions: List<Position> = [first_position(unit)]
+  for hour in 0..station.demand.size {
+    kinds = kinds_for(station, at, hour)
+    moved = positions.flat_map(position => moves_from(unit, position).map(move => move.to))
+    positions = Set.of(moved.filter(position => keeps(kinds, position))).keys()
+    if positions.is_empty() { return hour }
+  }
+
+  none
 }
 
 pub fn missing_reserve(fleet: [Unit], positions: [Position]) -> Int {

@@ -1,5 +1,5 @@
 import random
-import ./samples { nimble, odd_station, random_plan }
+import ./samples { nimble, odd_station, random_plan, with_long_times }
 import ./solver/branching
 
 fn expect_solution(plan: Plan) {
@@ -59,17 +59,6 @@ fn terms_per_hour(unit: Unit, hour_count: Size) -> Int {
 
 test "a unit that never goes cold doesn't make a quarter's model huge" {
   expect terms_per_hour(Unit { ..nimble(), cold_after: 1_000_000 }, 2160) < 200
-}
-
-// Some of the unit's times become long ones, of up to `most` hours.
-fn with_long_times(take unit: Unit, most: Int, seed: Int) -> Unit {
-  var rng = random.new(seed)
-  if rng.chance(0.4) { unit.min_on = rng.between(0, most) }
-  if rng.chance(0.4) { unit.min_off = rng.between(0, most) }
-  if rng.chance(0.4) { unit.cold_after = rng.between(0, most) }
-  if rng.chance(0.4) { unit.hot_start.warm_up = rng.between(0, most) }
-  if rng.chance(0.4) { unit.cold_start.warm_up = rng.between(0, most) }
-  unit
 }
 
 test "the model stays in proportion to the forecast, however long a unit's times" (seed: u32) {

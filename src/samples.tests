@@ -68,6 +68,31 @@ fn odd_unit(edit rng: random.Rng) -> Unit {
   }
 }
 
+// Some of the unit's times become long ones, of up to `most` hours.
+pub fn with_long_times(take unit: Unit, most: Int, seed: Int) -> Unit {
+  var rng = random.new(seed)
+  if rng.chance(0.4) { unit.min_on = rng.between(0, most) }
+  if rng.chance(0.4) { unit.min_off = rng.between(0, most) }
+  if rng.chance(0.4) { unit.cold_after = rng.between(0, most) }
+  if rng.chance(0.4) { unit.hot_start.warm_up = rng.between(0, most) }
+  if rng.chance(0.4) { unit.cold_start.warm_up = rng.between(0, most) }
+  unit
+}
+
+// Short notices for the most part, which may well be impossible to keep.
+pub fn odd_notices(station: Station, count: Size, seed: Int) -> List<Notice> {
+  var rng = random.new(seed), list = List<Notice>()
+  for _ in 0..count {
+    (unit, first) = (rng.below(station.fleet.size), rng.below(station.demand.size))
+    last = min(first + rng.below(if rng.chance(0.7) { 2 } else { 8 }), station.demand.size - 1)
+    megawatts = rng.between(0, station.fleet[unit].max_output + 1)
+    kinds: List<Kind> = [:out, :out, :max(megawatts), :max(megawatts), :run(megawatts), :run(none)]
+    list.push(Notice { unit, kind: kinds[rng.below(kinds.size)], first, last })
+  }
+
+  list
+}
+
 // A whole day of units with hundreds of megawatts. The first `slow_count` are held back by their
 // ramp rates, and the rest aren't. Demand may be too low for them at night, or too high by day.
 pub fn day_station(seed: Int, slow_count: Size, fast_count: Size) -> Station {
