@@ -1,5 +1,6 @@
 // A quick plan by rule of thumb: run the cheapest units that cover demand and a reserve, and load
-// the cheapest first. It always keeps the units' rules, but may be far from the best.
+// the cheapest first. It always keeps the units' rules and notices, but may be far from the best.
+import ./outlooks { Prospect, Window, can_keep }
 import ./plans { Plan, Station }
 import ./units { Activity, State, Unit }
 
@@ -9,24 +10,33 @@ type Duty = off | warming | running(low: Int, high: Int)
 // Capacity is no use if it can't ramp in time, so it may pay to run this much more, in percent.
 const margins = [0, 10, 20, 40, 80]
 
+// The notices have to be ones that the units can keep.
 pub fn quick_plan(station: Station) -> Plan {
   claim result.station == station
 
-  candidates = margins.map(margin => plan_with_margin(station, margin))
+  ahead = fleet_outlooks(station)
+  candidates = margins.map(margin => plan_with_margin(station, ahead, margin))
   candidates.min_by(plan => plan.score()) else panic("there's a plan for each margin")
 }
 
-fn plan_with_margin(station: Station, margin: Int) -> Plan {
+fn fleet_outlooks(station: Station) -> List<List<Prospect>> {
+  List.filled_by(station.fleet.size, at => outlooks.outlook(station, at, station.demand.size))
+}
+
+fn plan_with_margin(station: Station, ahead: [List<Prospect>], margin: Int) -> Plan {
   claim result.station == station
 
   fleet = station.fleet
   cheapest_first = List.filled_by(fleet.size, at => at).sorted_by(at => full_load_price(fleet[at]))
-  wanted = wanted_hours(station, margin, cheapest_first)
+  wanted = wanted_hours(station, ahead, margin, cheapest_first)
 
   var states = fleet.map(unit => unit.state)
   var schedules = List.filled(fleet.size, List<Activity>())
   for hour, demand in station.demand {
-    duties = List.filled_by(fleet.size, at => duty(fleet[at], states[at], wanted[at][hour..]))
+    duties = List.filled_by(
+      fleet.size,
+      at => duty(fleet[at], states[at], wanted[at][hour..], ahead[at][hour..]),
+    )
     for at, activity in share_load(demand, duties, cheapest_first) {
       states[at] = fleet[at].next_state(states[at], activity) else panic("a duty can be done")
       schedules[at].push(activity)
@@ -41,38 +51,56 @@ fn full_load_price(unit: Unit) -> Int {
 }
 
 // For each unit and hour, whether the cheaper units are too few to meet demand after a trip.
-fn wanted_hours(station: Station, margin: Int, cheapest_first: [Int]) -> List<List<Bool>> {
-  var wanted = List.filled(station.fleet.size, List<Bool>()), capacity = 0, largest = 0
-  for at in cheapest_first {
-    wanted[at] = station.demand.map(demand => capacity - largest < demand + demand * margin / 100)
-    capacity += station.fleet[at].max_output
-    largest = max(largest, station.fleet[at].max_output)
+fn wanted_hours(
+  station: Station,
+  ahead: [List<Prospect>],
+  margin: Int,
+  cheapest_first: [Int],
+) -> List<List<Bool>> {
+  var wanted = List.filled(station.fleet.size, List<Bool>())
+  for hour, demand in station.demand {
+    var capacity = 0, largest = 0
+    for at in cheapest_first {
+      wanted[at].push(capacity - largest < demand + demand * margin / 100)
+      window = ahead[at][hour].window else continue
+      capacity += window.high
+      largest = max(largest, window.high)
+    }
   }
 
   wanted
 }
 
-// `wanted` begins with this hour.
-fn duty(unit: Unit, state: State, wanted: [Bool]) -> Duty {
+// The unit starts and stops as it's wanted, unless that would lead to a broken notice. `wanted` and
+// `ahead` begin with this hour.
+fn duty(unit: Unit, state: State, wanted: [Bool], ahead: [Prospect]) -> Duty {
+  outputs = outlooks.outputs(unit, ahead[0].window, state)
   match state {
     :off(hours) => {
       warm_up = unit.start(unit.heat_after(hours)).warm_up
-      should_start = hours >= unit.min_off and warm_up < wanted.size and wanted[warm_up]
-      if should_start { starting_duty(unit, warm_up) } else { :off }
+      is_wanted = warm_up < wanted.size and wanted[warm_up]
+      can_start = hours >= unit.min_off and can_keep(unit, ahead, :warming(warm_up))
+      can_wait = ahead[0].until_run > 0 and can_keep(unit, ahead[1..], :off(hours + 1))
+      if can_wait and not (is_wanted and can_start) { :off } else { duty_after(warm_up, outputs) }
     }
-    :warming(hours_left) => starting_duty(unit, hours_left)
+    :warming(hours_left) => duty_after(hours_left, outputs)
     :running(hours, output) => {
-      can_stop = hours >= unit.min_on and output <= unit.edge_output()
+      can_stop = hours >= unit.min_on and output <= unit.edge_output() and ahead[0].can_stop
       time_away = max(unit.min_off, 1) + unit.cold_start.warm_up
-      if can_stop and not wanted.first_items(time_away).has(true) { return :off }
-      :running(max(output - unit.ramp, unit.min_output), min(output + unit.ramp, unit.max_output))
+      if can_stop and (outputs is none or not wanted.first_items(time_away).has(true)) {
+        return :off
+      }
+
+      duty_after(0, outputs)
     }
   }
 }
 
-fn starting_duty(unit: Unit, hours_left: Int) -> Duty {
-  if hours_left > 0 { return :warming }
-  :running(unit.min_output, min(unit.edge_output(), unit.max_output))
+// For a unit that gives power after `warm_up` more hours.
+fn duty_after(warm_up: Int, outputs: Window?) -> Duty {
+  if warm_up > 0 { return :warming }
+  window = outputs else panic("the unit only goes where it can keep its notices")
+  :running(window.low, window.high)
 }
 
 fn share_load(demand: Int, duties: [Duty], cheapest_first: [Int]) -> List<Activity> {

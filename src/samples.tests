@@ -1,6 +1,7 @@
 // Units and stations for the tests to share.
 import random
-import ./notices { Kind, Notice }
+import ./notices { Kind, Notice, Notices }
+import ./outlooks
 import ./plans { Plan, Station }
 import ./units { Activity, Start, State, Unit }
 
@@ -91,6 +92,16 @@ pub fn odd_notices(station: Station, count: Size, seed: Int) -> List<Notice> {
   }
 
   list
+}
+
+// Tries so many odd notices, and keeps each that leaves the station with a plan.
+pub fn with_notices(take station: Station, count: Size, seed: Int) -> Station {
+  for candidate in odd_notices(station, count, seed) {
+    noticed = Station { ..station, notices: Notices.of(station.notices.list + [candidate]) }
+    if outlooks.first_impasse(noticed) is none { station = noticed }
+  }
+
+  station
 }
 
 // A whole day of units with hundreds of megawatts. The first `slow_count` are held back by their
