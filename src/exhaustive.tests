@@ -80,13 +80,25 @@ pub fn first_broken_hour(station: Station, at: Size) -> Size? {
   none
 }
 
-pub fn missing_reserve(fleet: [Unit], positions: [Position]) -> Int {
+// The most that each unit may give in that hour.
+pub fn maximums(station: Station, hour: Size) -> List<Int> {
+  List.filled_by(station.fleet.size, at => {
+    var most: Int = station.fleet[at].max_output
+    for kind in kinds_for(station, at, hour) {
+      if kind is :max(megawatts) and megawatts < most { most = megawatts }
+    }
+
+    most
+  })
+}
+
+pub fn missing_reserve(fleet: [Unit], most: [Int], positions: [Position]) -> Int {
   var worst = 0
   for tripped, position in positions {
     var missing = position.output
     for at, other in positions {
       if at == tripped or not other.is_running { continue }
-      missing -= min(fleet[at].max_output, other.output + fleet[at].ramp) - other.output
+      missing -= min(most[at], other.output + fleet[at].ramp) - other.output
     }
 
     worst = max(worst, missing)
@@ -97,10 +109,11 @@ pub fn missing_reserve(fleet: [Unit], positions: [Position]) -> Int {
 
 type Scores = Map<List<Position>, [Int; 4]>
 
-fn move_unit(scores: Scores, at: Size, unit: Unit) -> Scores {
+fn move_unit(scores: Scores, at: Size, unit: Unit, kinds: [Kind]) -> Scores {
   var next = Map<List<Position>, [Int; 4]>()
   for positions, score in scores {
     for move in moves_from(unit, positions[at]) {
+      if not keeps(kinds, move.to) { continue }
       var moved = copy positions
       moved[at] = move.to
       total = [score[0], score[1], score[2], score[3] + move.cost]
@@ -115,15 +128,19 @@ fn move_unit(scores: Scores, at: Size, unit: Unit) -> Scores {
 pub fn best_score(station: Station) -> List<Int> {
   var scores = Map<List<Position>, [Int; 4]>()
   scores[station.fleet.map(first_position)] = [0; 4]
-  for demand in station.demand {
-    for at, unit in station.fleet { scores = move_unit(scores, at, unit) }
+  for hour, demand in station.demand {
+    for at, unit in station.fleet {
+      scores = move_unit(scores, at, unit, kinds_for(station, at, hour))
+    }
+
+    most = maximums(station, hour)
     for positions, edit score in scores {
       generated = positions.sum(position => position.output)
       score[0] += max(demand - generated, 0)
       score[1] += max(generated - demand, 0)
-      score[2] += missing_reserve(station.fleet, positions)
+      score[2] += missing_reserve(station.fleet, most, positions)
     }
   }
 
-  scores.map((_, score) => copy score[..]).min() else panic("the units can always do something")
+  scores.map((_, score) => copy score[..]).min() else panic("the notices can be kept")
 }

@@ -6,8 +6,9 @@
 // their load, since a trip of one takes away its whole maximum, as output or as spare capacity. So
 // it's best to load the cheapest first.
 import ./exhaustive { Position }
+import ./notices { Kind }
 import ./plans { Station }
-import ./samples { odd_station }
+import ./samples { odd_station, with_notices }
 import ./units { Unit }
 
 fn is_fast(unit: Unit) -> Bool { unit.ramp >= unit.max_output }
@@ -66,23 +67,41 @@ fn move_unit(scores: [i128], steps: [List<Step>], stride: Int) -> List<i128> {
   next
 }
 
-// `fleet` has the cheapest unit first.
-fn hour_score(fleet: [Unit], edit positions: [Position], demand: Int) -> i128 {
-  var unmet = demand - positions.sum(position => position.output), cost = 0
+// One hour of the forecast, with each unit's notices and maximum.
+data Hour { demand: Int, kinds: List<List<Kind>>, most: List<Int> }
+
+// Returns none if the positions break a notice. `fleet` has the cheapest unit first.
+fn hour_score(fleet: [Unit], edit positions: [Position], hour: Hour) -> i128? {
+  var cost = 0
+  for at, kinds in hour.kinds {
+    edit position = positions[at]
+    for kind in kinds {
+      :run(some(least)) = kind else continue
+      if not (is_fast(fleet[at]) and position.is_running) { continue }
+      cost += max(least - position.output, 0) * fleet[at].energy_cost
+      position.output = max(position.output, least)
+    }
+
+    if not exhaustive.keeps(kinds, position) { return none }
+  }
+
+  var unmet = hour.demand - positions.sum(position => position.output)
   for at, unit in fleet {
     if not (is_fast(unit) and positions[at].is_running) { continue }
-    extra = unmet.clamp(0, unit.max_output - unit.min_output)
+    extra = unmet.clamp(0, hour.most[at] - positions[at].output)
     positions[at].output += extra
     unmet -= extra
     cost += extra * unit.energy_cost
   }
 
-  missing = exhaustive.missing_reserve(fleet, positions)
+  missing = exhaustive.missing_reserve(fleet, hour.most, positions)
   ((i128(max(unmet, 0)) * base + max(-unmet, 0)) * base + missing) * base + cost
 }
 
 pub fn best_score(station: Station) -> List<Int> {
-  fleet = station.fleet.sorted_by(unit => unit.energy_cost)
+  cheapest_first =
+    List.filled_by(station.fleet.size, at => at).sorted_by(at => station.fleet[at].energy_cost)
+  fleet = cheapest_first.map(at => station.fleet[at])
   dearest_hour = fleet.sum(unit => {
     unit.max_output * unit.energy_cost
       + unit.running_cost
@@ -98,7 +117,10 @@ pub fn best_score(station: Station) -> List<Int> {
   var scores = List.filled(strides[fleet.size], unreached)
   var positions = List.filled(fleet.size, Position {})
   scores[0] = 0
-  for demand in station.demand {
+  for now, demand in station.demand {
+    most = exhaustive.maximums(station, now)
+    kinds = cheapest_first.map(at => exhaustive.kinds_for(station, at, now))
+    hour = Hour { demand, kinds, most: cheapest_first.map(at => most[at]) }
     for at, each_graph in graphs { scores = move_unit(scores, each_graph.steps, strides[at]) }
     for combination, edit score in scores {
       if score == unreached { continue }
@@ -106,7 +128,11 @@ pub fn best_score(station: Station) -> List<Int> {
         positions[at] = each_graph.positions[combination % strides[at + 1] / strides[at]]
       }
 
-      score += hour_score(fleet, edit positions, demand)
+      score = if hour_score(fleet, edit positions, hour) is some(added) {
+        score + added
+      } else {
+        unreached
+      }
     }
   }
 
@@ -124,4 +150,6 @@ test "the shortcuts give the same score as trying everything" (seed: u32, sped_u
   }
 
   expect best_score(station) == exhaustive.best_score(station)
+  noticed = with_notices(station, 5, seed)
+  expect best_score(noticed) == exhaustive.best_score(noticed)
 }

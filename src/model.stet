@@ -1,7 +1,8 @@
-// The station's rules and aims, as an integer program.
+// The station's rules, notices and aims, as an integer program.
 //
 // Nothing here is trusted to keep a rule: a solution only becomes a Plan by passing Plan.of.
 import ./hours
+import ./notices { Limit }
 import ./plans { Aim, Plan, Station }
 import ./solver/programs { Constraint, Program, Term, Variable }
 import ./units { Activity, Heat, Unit }
@@ -44,8 +45,9 @@ pub fn Model.of(plan: Plan) -> Model {
   for at, unit in plan.station.fleet {
     slots = model.add_slots(plan, at)
     for hour in 0..slots.size {
-      model.add_timing_rules(unit, slots, hour)
-      model.add_output_rules(unit, slots, hour)
+      limit = plan.station.notices.limit(at, hour)
+      model.add_timing_rules(unit, limit, slots, hour)
+      model.add_output_rules(unit, limit, slots, hour)
     }
 
     model.slots.push(slots)
@@ -76,6 +78,9 @@ fn Model.at_most(edit self, left: [Term], right: [Term], is_exact: Bool = false)
 
 fn span(unit: Unit) -> Int { unit.max_output - unit.min_output }
 
+// How far above its minimum the unit may go in an hour that has this limit.
+fn headroom(unit: Unit, limit: Limit) -> Int { (limit.most - unit.min_output).clamp(0, span(unit)) }
+
 fn Model.add_slots(edit self, plan: Plan, unit_index: Size) -> List<Slot> {
   (unit, schedule) = (plan.station.fleet[unit_index], plan.schedules[unit_index])
   orders = plan.orders(unit_index)
@@ -83,24 +88,28 @@ fn Model.add_slots(edit self, plan: Plan, unit_index: Size) -> List<Slot> {
   for hour, activity in schedule {
     action = orders.first_where(order => order.hour == hour)?.action
     is_running = activity is :running(_)
-    must_run = unit.state is :running(hours_on, _) and hours_on + hour < unit.min_on
+    limit = plan.station.notices.limit(unit_index, hour)
+    must_run =
+      limit.must_run or (unit.state is :running(hours_on, _) and hours_on + hour < unit.min_on)
+    may_run = not limit.is_out and limit.most >= unit.min_output
     may_start = not (unit.state is :off(hours_off) and hours_off + hour < unit.min_off)
 
     // A start that would give no power within the forecast is of no use.
     may_start_hot = may_start and hour + unit.hot_start.warm_up < schedule.size
     may_start_cold = may_start and hour + unit.cold_start.warm_up < schedule.size
     extra = if is_running { activity.output() - unit.min_output } else { 0 }
+    (least_extra, most_extra) = (max(limit.least - unit.min_output, 0), headroom(unit, limit))
     spare = hours.spare(plan.station.rating(unit_index, hour), activity)
     slots.push(Slot {
-      running: @add_variable(Int(must_run), 1, Int(is_running), :running),
+      running: @add_variable(Int(must_run), Int(may_run), Int(is_running), :running),
       orders: Tally {
         hours: 1,
         hot_starts: @add_variable(0, Int(may_start_hot), Int(action == :start(:hot)), :start),
         cold_starts: @add_variable(0, Int(may_start_cold), Int(action == :start(:cold)), :start),
         stops: @add_variable(0, 1, Int(action == :stop), :start),
       },
-      extra: @add_variable(0, span(unit), extra, :output),
-      spare: @add_variable(0, min(span(unit), unit.ramp), spare, :spare),
+      extra: @add_variable(least_extra, most_extra, extra, :output),
+      spare: @add_variable(0, min(most_extra, unit.ramp), spare, :spare),
     })
   }
 
@@ -200,7 +209,7 @@ fn extra_before(unit: Unit, slots: [Slot], hour: Size) -> List<Term> {
   if unit.state is :running(_, output) { times(output - unit.min_output, one) } else { [] }
 }
 
-fn Model.add_timing_rules(edit self, unit: Unit, slots: [Slot], hour: Size) {
+fn Model.add_timing_rules(edit self, unit: Unit, limit: Limit, slots: [Slot], hour: Size) {
   slot = slots[hour]
   running = times(1, slot.running)
   (min_on, min_off) = (max(unit.min_on, 1), max(unit.min_off, 1))
@@ -215,6 +224,7 @@ fn Model.add_timing_rules(edit self, unit: Unit, slots: [Slot], hour: Size) {
   @at_most(arrivals(unit, slots, hour - min_on + 1, hour), running)
   resting = stops(slots, hour - min_off + 1, hour)
   @at_most(running + warming(unit, slots, hour) + resting, times(1, one))
+  if limit.is_out { @at_most(warming(unit, slots, hour), []) }
 
   // A start is hot if the unit stopped recently enough, and otherwise cold.
   var recent = stops(slots, hour - unit.cold_after + 1, hour - min_off)
@@ -228,7 +238,7 @@ fn Model.add_timing_rules(edit self, unit: Unit, slots: [Slot], hour: Size) {
 }
 
 // These are worded to be tight when a unit is partly on, which is what keeps the search short.
-fn Model.add_output_rules(edit self, unit: Unit, slots: [Slot], hour: Size) {
+fn Model.add_output_rules(edit self, unit: Unit, limit: Limit, slots: [Slot], hour: Size) {
   slot = slots[hour]
   ramp = min(unit.ramp, span(unit))
   edge = min(unit.edge_output() - unit.min_output, span(unit))
@@ -240,16 +250,14 @@ fn Model.add_output_rules(edit self, unit: Unit, slots: [Slot], hour: Size) {
   var at_edge = copy arrival
   if unit.min_on > 1 and hour + 1 < slots.size { at_edge += times(1, slots[hour + 1].orders.stops) }
 
-  capacity = times(span(unit), slot.running)
-  @at_most(
-    extra + times(1, slot.spare) + scaled(max(span(unit) - edge - ramp, 0), at_edge),
-    capacity,
-  )
+  room = headroom(unit, limit)
+  capacity = times(room, slot.running)
+  @at_most(extra + times(1, slot.spare) + scaled(max(room - edge - ramp, 0), at_edge), capacity)
   if ramp < span(unit) { @at_most(times(1, slot.spare), times(ramp, slot.running)) }
   if edge == span(unit) { return }
 
   before = extra_before(unit, slots, hour)
-  @at_most(extra + scaled(span(unit) - edge, at_edge), capacity)
+  @at_most(extra + scaled(max(room - edge, 0), at_edge), capacity)
   @at_most(extra + scaled(ramp - edge, arrival), before + times(ramp, slot.running))
   @at_most(
     before + times(ramp - edge, slot.orders.stops),

@@ -1,6 +1,8 @@
 import random
-import ./samples { nimble, odd_station, random_plan, with_long_times }
+import ./notices { Notices }
+import ./samples { nimble, notice, odd_station, random_plan, under_kept_notices, with_long_times }
 import ./solver/branching
+import ./units { Start }
 
 fn expect_solution(plan: Plan) {
   model = Model.of(plan)
@@ -14,8 +16,8 @@ test "every plan is a solution, with the same score" (seed: u32) {
 }
 
 // A random objective drives the solution into corners that no real aim would.
-fn expect_plan(station: Station, seed: Int, work: Int) {
-  model = Model.of(random_plan(station, seed))
+fn expect_plan(first: Plan, seed: Int, work: Int) {
+  model = Model.of(first)
   var program = model.program, rng = random.new(seed)
   for variable in 0..program.variables.size {
     program.objective += times(rng.between(-5, 5), variable)
@@ -26,7 +28,13 @@ fn expect_plan(station: Station, seed: Int, work: Int) {
 }
 
 test "every solution is a plan, with the same cost" (seed: u32) {
-  expect_plan(odd_station(seed, 1, 7), seed, 1_000_000)
+  expect_plan(random_plan(odd_station(seed, 1, 7), seed), seed, 1_000_000)
+}
+
+test "plans and solutions still match under notices" (seed: u32) {
+  expect_solution(under_kept_notices(random_plan(odd_station(seed, 3, 10), seed), 30, seed))
+  plan = under_kept_notices(random_plan(odd_station(seed, 1, 7), seed), 6, seed)
+  expect_plan(plan, seed, 1_000_000)
 }
 
 fn always_fits(terms: [Term], program: Program) -> Bool {
@@ -72,7 +80,17 @@ test "plans and solutions still match where rules look back over longer tallies"
   var station = odd_station(seed, 1, 600)
   station.fleet[0] = with_long_times(station.fleet[0], 400, seed)
   expect_solution(random_plan(station, seed))
-  expect_plan(station, seed, 200_000_000)
+  expect_plan(random_plan(station, seed), seed, 200_000_000)
+}
+
+test "a long warm-up that's counted by tallies stays out of an outage" {
+  unit = Unit { ..nimble(), cold_start: Start { cost: 0, warm_up: 200 } }
+  outage = Notices.of([notice(:out, 70, 70)])
+  station = Station { fleet: [unit], demand: List.filled(300, 1), notices: outage }
+  model = Model.of(Plan.of(station, [List.filled(300, Activity.off)]) else panic("it's off"))
+  limits = branching.Limits { work: 200_000_000 }
+  values = branching.minimize(model.program_for(:shortfall), model.values, limits).values
+  expect model.plan(values).orders(0) == [plans.Order { hour: 71, action: :start(:cold) }]
 }
 
 test "tallies count each hour of a stretch just once" (first: u8, length: u8) {

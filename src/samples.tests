@@ -166,3 +166,11 @@ pub fn random_plan(station: Station, seed: Int) -> Plan {
 
   Plan.of(station, schedules) else panic("each hour was allowed")
 }
+
+// The same plan, under those of so many odd notices that it happens to keep.
+pub fn under_kept_notices(plan: Plan, count: Size, seed: Int) -> Plan {
+  kept = odd_notices(plan.station, count, seed)
+    .filter(odd => Notices.of([odd]).allow(odd.unit, plan.schedules[odd.unit]))
+  Plan.of(Station { ..plan.station, notices: Notices.of(kept) }, plan.schedules)
+    else panic("it keeps them")
+}

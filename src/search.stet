@@ -32,7 +32,8 @@ fn precision(aim: Aim) -> Int? {
   if aim is :cost { 10_001 } else { none }
 }
 
-// `work` is what each aim may use, in the solver's own measure.
+// `work` is what each aim may use, in the solver's own measure. The notices have to be ones that
+// the units can keep.
 pub fn best_plan(station: Station, work: Int) -> Finding {
   claim result.plan.station == station
 

@@ -1,5 +1,5 @@
 import ./exhaustive
-import ./samples { nimble, odd_station, schedule }
+import ./samples { nimble, odd_station, schedule, with_notices }
 import ./units { Start, Unit }
 
 const ample = 1_000_000_000
@@ -11,6 +11,14 @@ fn best_schedules(fleet: List<Unit>, demand: List<units.Megawatts>) -> List<List
 test "a small station gets the best plan there is" (seed: u32) {
   set_time_limit(120s)
   station = odd_station(seed, 1 + seed % 3, 5)
+  finding = best_plan(station, ample)
+  expect finding.plan.score() == exhaustive.best_score(station)
+  expect finding.bounds == finding.plan.score()
+}
+
+test "a small station gets the best plan that keeps its notices" (seed: u32) {
+  set_time_limit(120s)
+  station = with_notices(odd_station(seed, 1 + seed % 3, 6), 1 + seed % 8, seed)
   finding = best_plan(station, ample)
   expect finding.plan.score() == exhaustive.best_score(station)
   expect finding.bounds == finding.plan.score()

@@ -2,7 +2,7 @@
 // megawatts over a whole day.
 import ./known_best
 import ./plans { Aim, Plan, Station }
-import ./samples { day_station, odd_station, random_plan }
+import ./samples { day_station, odd_station, random_plan, with_notices }
 import ./search { Finding }
 import ./sheet
 import ./units
@@ -112,6 +112,13 @@ test "a cost that isn't the least, but is called within 0.01% of it, is" {
 test "the verdicts are true on any day, after any amount of work" (seed: u32, effort: u8) {
   set_time_limit(300s)
   station = if seed % 2 == 0 { day_station(seed, 1, 2) } else { near_tie(seed) }
+  finding = search.best_plan(station, Int(effort) * 200_000)
+  expect_true_verdicts(finding, known_best.best_score(station))
+}
+
+test "the verdicts are true of the plans that keep the notices" (seed: u32, effort: u8) {
+  set_time_limit(300s)
+  station = with_notices(day_station(seed, 1, 2), 6, seed)
   finding = search.best_plan(station, Int(effort) * 200_000)
   expect_true_verdicts(finding, known_best.best_score(station))
 }
