@@ -1,6 +1,7 @@
-// Reads the units and the forecast from CSV, and refuses what can't be true.
+// Reads the units, the forecast and the notices from CSV, and refuses what can't be true.
 import csv
 import unicode
+import ./notices { Kind, Notice }
 import ./units { Cents, Hours, Megawatts, Start, State, Unit }
 
 pub type Money = Decimal(2)
@@ -26,8 +27,7 @@ pub data Invalid { message: Text }
 
 fn invalid_at(line: Int, problem: Str) -> Invalid { Invalid { message: "line {line}: {problem}" } }
 
-// Passes each row to `handle`, with the number of its line.
-fn each_row<T: csv.Csv + Owned>(text: Str, handle: fn(T, Int) fails Invalid) fails Invalid {
+fn read_header(text: Str) -> csv.Reader {
   var reader = csv.named_reader(text, csv.guess_separator(text)) catch e {
     fail Invalid { message: "{e}" }
   }
@@ -36,6 +36,12 @@ fn each_row<T: csv.Csv + Owned>(text: Str, handle: fn(T, Int) fails Invalid) fai
     fail Invalid { message: "{e}" }
   }
 
+  reader
+}
+
+// Passes each row to `handle`, with the number of its line.
+fn each_row<T: csv.Csv + Owned>(text: Str, handle: fn(T, Int) fails Invalid) fails Invalid {
+  var reader = read_header(text)
   while (reader.next() catch e { fail Invalid { message: "{e}" } }) {
     if reader.row.all(cell => cell.is_blank()) { continue }
     row = reader.decode<T>(csv.RecordOptions { trim_cells: true }) catch e {
@@ -71,10 +77,10 @@ data UnitRow {
 UnitRow is csv.Csv
 
 // Names are compared as the sheet's tables show them, since that's all that the shift can go by.
-fn UnitRow.name_key(self) -> Text { unicode.name_key(unicode.format_table([[@name]], [])) }
+fn name_key(name: Str) -> Text { unicode.name_key(unicode.format_table([[name]], [])) }
 
 fn UnitRow.problem(self) -> Str? {
-  if @name_key().is_empty() { return "the unit has no name" }
+  if name_key(@name).is_empty() { return "the unit has no name" }
   if @min_mw > @max_mw { return "min_mw is above max_mw" }
   if @state is :on and not (@min_mw <= @output_mw <= @max_mw) {
     return "the unit is on, so output_mw has to be from min_mw to max_mw"
@@ -109,7 +115,10 @@ pub fn read_fleet(text: Str) -> List<Unit> {
   var fleet = List<Unit>(), names = Set<Text>()
   each_row<UnitRow>(text, (row, line) => {
     if row.problem() is some(problem) { fail invalid_at(line, problem) }
-    if not names.add(row.name_key()) { fail invalid_at(line, "an earlier unit has the same name") }
+    if not names.add(name_key(row.name)) {
+      fail invalid_at(line, "an earlier unit has the same name")
+    }
+
     fleet.push(row.unit())
   })
 
@@ -172,4 +181,57 @@ pub fn read_forecast(text: Str) -> Forecast {
 
   if forecast.demand.is_empty() { fail Invalid { message: "there are no hours" } }
   forecast
+}
+
+type KindName = out | max | run
+
+data NoticeRow { unit: Text, kind: KindName, from: Text, to: Text, mw: Megawatts? }
+
+NoticeRow is csv.Csv
+
+fn NoticeRow.read_kind(self, line: Int) -> Kind {
+  match (@kind, @mw) {
+    (:out, none) => :out
+    (:out, some(_)) => fail invalid_at(line, "the kind is out, so mw has to be empty")
+    (:max, none) => fail invalid_at(line, "the kind is max, so mw has to be filled in")
+    (:max, some(megawatts)) => :max(megawatts)
+    (:run, megawatts) => :run(megawatts)
+  }
+}
+
+// Labels are compared without their leading zeros, so that 6:00 is 06:00.
+fn label_key(label: Str) -> (u64?, Text?) {
+  (digits, rest) = label.cut(':')
+  (digits.to_u64(), rest)
+}
+
+// `labels` has the name of each hour on the sheet.
+pub fn read_notices(text: Str, fleet: [Unit], labels: [Text]) -> List<Notice> {
+  require labels.size > 0
+
+  // A file may have no rows. So if its header was left out, its one notice would be lost unseen.
+  header = read_header(text)
+  for column in csv.column_names<NoticeRow>() {
+    if not header.names.has(column) {
+      fail invalid_at(header.line, "the header has no column {column}")
+    }
+  }
+
+  unit_numbers = Map.of(List.filled_by(fleet.size, at => at), at => (name_key(fleet[at].name), at))
+  hour_numbers = Map.of(List.filled_by(labels.size, at => at), at => (label_key(labels[at]), at))
+  (first_label, last_label) = (labels[0], labels[labels.size - 1])
+  on_sheet = "has to be one of the sheet's hours, {first_label} to {last_label}"
+
+  var list = List<Notice>()
+  each_row<NoticeRow>(text, (row, line) => {
+    unit = unit_numbers.get(name_key(row.unit)) else fail invalid_at(line, "no unit has that name")
+    first = hour_numbers.get(label_key(if row.from.is_empty() { first_label } else { row.from }))
+      else fail invalid_at(line, "from {on_sheet}")
+    last = hour_numbers.get(label_key(if row.to.is_empty() { last_label } else { row.to }))
+      else fail invalid_at(line, "to {on_sheet}")
+    if first > last { fail invalid_at(line, "from is after to") }
+    list.push(Notice { unit, kind: row.read_kind(line), first, last })
+  })
+
+  list
 }
