@@ -2,19 +2,27 @@
 import unicode
 import ./hours { Hour }
 import ./input { Money }
-import ./plans { Action, Aim, Plan }
+import ./notices { Kind, Limit }
+import ./plans { Action, Aim, Plan, Station }
 import ./search { Finding }
 import ./units { Activity, Unit }
 
 // `labels` has the name of each hour.
-pub fn render(finding: Finding, labels: [Text]) -> Text {
+pub fn render(finding: Finding, labels: [Text], lists_notices: Bool = false) -> Text {
   require labels.size == finding.plan.station.demand.size
 
   plan = finding.plan
   all_hours = plan.all_hours()
-  sections = [
+  var sections: List<Text> = [
     "Hourly sheet, in MW\n" + hourly_table(plan, labels),
     section("Orders", order_rows(plan, labels)),
+  ]
+
+  if lists_notices {
+    sections.push(section("Notices", notice_rows(plan.station, labels)))
+  }
+
+  sections += [
     section("Hours that aren't covered", hour_notes(all_hours, labels, shortfall_note)),
     section("Hours with a surplus", hour_notes(all_hours, labels, surplus_note)),
     section("Hours that aren't secure", hour_notes(all_hours, labels, security_note)),
@@ -39,7 +47,10 @@ fn hourly_table(plan: Plan, labels: [Text]) -> Text {
   for at, hour in plan.all_hours() {
     balance = hour.balance
     var row: List<Text> = [labels[at], "{balance.demand}"]
-    row.append(plan.activities(at).map(activity_text))
+    for unit, activity in plan.activities(at) {
+      row.push(activity_text(activity, plan.station.notices.limit(unit, at)))
+    }
+
     row.append(["{balance.output}", "{balance.shortfall}", "{balance.surplus}"])
     row.push(if hour.is_secure { "yes" } else { "NO" })
     rows.push(row)
@@ -48,9 +59,9 @@ fn hourly_table(plan: Plan, labels: [Text]) -> Text {
   unicode.format_table(rows, alignments)
 }
 
-fn activity_text(activity: Activity) -> Text {
+fn activity_text(activity: Activity, limit: Limit) -> Text {
   match activity {
-    :off => "-"
+    :off => if limit.is_out { "out" } else { "-" }
     :warming => "warm"
     :running(output) => "{output}"
   }
@@ -71,6 +82,25 @@ fn action_text(unit: Unit, action: Action) -> Text {
   :start(heat) = action else return "stop"
   warm_up = unit.start(heat).warm_up
   "{heat.name} start, " + if warm_up == 0 { "on at once" } else { "on in {warm_up} h" }
+}
+
+fn notice_rows(station: Station, labels: [Text]) -> List<List<Text>> {
+  var rows = List<List<Text>>()
+  for notice in station.notices.list {
+    hours_text = "{labels[notice.first]} to {labels[notice.last]}"
+    rows.push([station.fleet[notice.unit].name, hours_text, kind_text(notice.kind)])
+  }
+
+  rows
+}
+
+fn kind_text(kind: Kind) -> Text {
+  match kind {
+    :out => "out"
+    :max(megawatts) => "at most {megawatts} MW"
+    :run(none) => "must run"
+    :run(some(megawatts)) => "must run at {megawatts} MW or more"
+  }
 }
 
 fn hour_notes(all_hours: [Hour], labels: [Text], note: fn(Hour) -> Text?) -> List<List<Text>> {

@@ -1,5 +1,5 @@
-import ./plans { Station }
-import ./samples { nimble, schedule }
+import ./notices { Notice, Notices }
+import ./samples { nimble, notice, schedule }
 import ./units { Start }
 
 test "the sheet shows each hour, the orders, the trouble and the cost" {
@@ -41,4 +41,36 @@ test "the sheet shows each hour, the orders, the trouble and the cost" {
     The cost of 1,953.50 is within 0.01% of the least possible without more shortfall, surplus or missing reserve.
 
     """
+}
+
+test "the sheet shows the hours out, and lists the notices after the orders" {
+  list = [
+    Notice { ..notice(:out, 1, 2), unit: 1 },
+    notice(:max(1200), 0, 1),
+    notice(:run(none), 0, 0),
+    notice(:run(0), 2, 2),
+  ]
+
+  fleet = [Unit { ..nimble(), name: "Gas" }, Unit { ..nimble(), name: "Coal1" }]
+  station = Station { fleet, demand: [0, 0, 0], notices: Notices.of(list) }
+  plan = Plan.of(station, [schedule("0 0 0"), schedule("- - -")]) else panic("allowed")
+  finding = Finding { plan, bounds: [0, 0, 0, 0] }
+  expect render(finding, ["23:00", "00:00+1", "01:00+1"], lists_notices: true).starts_with("""
+    Hourly sheet, in MW
+    Hour     Demand  Gas  Coal1  Output  Short  Surplus  Secure
+    23:00         0    0      -       0      0        0     yes
+    00:00+1       0    0    out       0      0        0     yes
+    01:00+1       0    0    out       0      0        0     yes
+
+    Orders
+    23:00  Gas  cold start, on at once
+
+    Notices
+    Coal1  00:00+1 to 01:00+1  out
+    Gas    23:00 to 00:00+1    at most 1200 MW
+    Gas    23:00 to 23:00      must run
+    Gas    01:00+1 to 01:00+1  must run at 0 MW or more
+
+    Hours that aren't covered: none
+    """)
 }
