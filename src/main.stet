@@ -1,10 +1,12 @@
-// generators UNITS FORECAST
+// generators UNITS FORECAST [--notices FILE]
 //
-// Reads the two files, finds a plan and prints its sheet. No other module uses a port.
+// Reads the files, finds a plan and prints its sheet. No other module uses a port.
 import cli
 import io
 import system
 import ./input
+import ./notices { Notices }
+import ./outlooks
 import ./search
 import ./plans { Station }
 import ./sheet
@@ -13,6 +15,7 @@ import ./sheet
 data Options {
   units: cli.File,      // a CSV file with a row for each unit
   forecast: cli.File,   // a CSV file with a row for each hour
+  notices: cli.File?,   // a CSV file with a row for each outage, derate or must-run notice
   effort: Effort = 10,  // how long to search, roughly in seconds for each aim that's hard to settle
 }
 
@@ -21,7 +24,9 @@ type Effort = Int where 1 <= it <= 1_000_000
 // About a second's work, on the machine where it was measured.
 const work_per_effort = 1_000_000_000
 
-Options is cli.Cli { units as "UNITS", forecast as "FORECAST" }
+Options is cli.Cli {
+  units as "UNITS", forecast as "FORECAST", notices as "--notices FILE"
+}
 
 table Outcome | exit_code: u8 {
   covered     | 0
@@ -42,16 +47,28 @@ fn load<T: Owned>(file: cli.File, parse: fn(Str) -> T fails input.Invalid) -> T 
   }
 }
 
+// Refuses a bad row, and then any notices that a unit can't keep.
+fn add_notices(edit station: Station, file: cli.File, labels: [Text]) {
+  station.notices = Notices.of(load(file, text => input.read_notices(text, station.fleet, labels)))
+  impasse = outlooks.first_impasse(station) else return
+  (name, label) = (station.fleet[impasse.unit].name, labels[impasse.hour])
+  problem = "{name} can't keep its notices: whatever it does, it breaks one by hour {label}"
+  fail Failure { outcome: :bad_input, message: "{file.text()}: {problem}" }
+}
+
 fn run(options: Options) -> Outcome {
   fleet = load(options.units, input.read_fleet)
   forecast = load(options.forecast, input.read_forecast)
-  station = Station { fleet, demand: forecast.demand }
+  var station = Station { fleet, demand: forecast.demand }
   if not station.can_be_priced() {
     fail Failure { outcome: :bad_input, message: "the costs are too large to add up" }
   }
 
+  if options.notices is some(file) { add_notices(edit station, file, forecast.labels) }
+
   finding = search.best_plan(station, options.effort * work_per_effort)
-  io.write_stdout(sheet.render(finding, forecast.labels)) catch e {
+  text = sheet.render(finding, forecast.labels, lists_notices: options.notices is not none)
+  io.write_stdout(text) catch e {
     fail Failure { outcome: :lost_output, message: "the sheet is incomplete: {e.text()}" }
   }
 
