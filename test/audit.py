@@ -6,11 +6,15 @@ import os
 import random
 import re
 import subprocess
+from collections import namedtuple
 from decimal import Decimal
 from itertools import groupby
 from pathlib import Path
 
 EXAMPLE = Path(__file__).resolve().parent.parent / "example"
+
+# The forecasts that are written here number their hours from 0, so these hours are also their labels.
+Notice = namedtuple("Notice", "unit kind first last mw")
 
 
 def read_rows(path):
@@ -42,7 +46,7 @@ def audit_spells(unit, cells):
     state = unit["state"]
     length = 0 if state == "ready_in" else unit["hours"]
     warm_up, hour, cost, orders = unit["hours"], 0, 0, []
-    for kind, spell in groupby({"-": "off", "warm": "ready_in"}.get(cell, "on") for cell in cells):
+    for kind, spell in groupby({"-": "off", "out": "off", "warm": "ready_in"}.get(cell, "on") for cell in cells):
         if kind != state:
             if state == "on":
                 assert kind == "off" and length >= unit["min_on"]
@@ -65,6 +69,38 @@ def audit_spells(unit, cells):
     return cost, orders
 
 
+def notices_for(notices, unit, hour):
+    return [notice for notice in notices or [] if notice.unit == unit["name"] and notice.first <= hour <= notice.last]
+
+
+def keeps(notice, cell):
+    if notice.kind == "out":
+        return cell == "out"
+    if notice.kind == "max":
+        return not cell.isdigit() or int(cell) <= notice.mw
+    return cell.isdigit() and int(cell) >= (notice.mw or 0)
+
+
+def audit_notices(units, notices, rows):
+    """Checks that each cell keeps its notices, and says `out` only in an outage."""
+    for at, unit in enumerate(units):
+        for hour, row in enumerate(rows):
+            applying = notices_for(notices, unit, hour)
+            assert all(keeps(notice, row[2 + at]) for notice in applying)
+            assert (row[2 + at] == "out") == any(notice.kind == "out" for notice in applying)
+
+
+def notice_line(notice, rows):
+    run = "must run" if notice.mw is None else f"must run at {notice.mw} MW or more"
+    words = {"out": "out", "max": f"at most {notice.mw} MW", "run": run}[notice.kind]
+    return [notice.unit, f"{rows[notice.first][0]} to {rows[notice.last][0]}", words]
+
+
+def derated(unit, notices, hour):
+    limits = [notice.mw for notice in notices_for(notices, unit, hour) if notice.kind == "max"]
+    return {**unit, "max_mw": min([unit["max_mw"], *limits])}
+
+
 def trips(units, cells):
     """For each running unit, its output and what the others could add within the hour."""
     running = [(unit, int(cell)) for unit, cell in zip(units, cells) if cell.isdigit()]
@@ -72,7 +108,7 @@ def trips(units, cells):
     return [(output, sum(spare[:at] + spare[at + 1:])) for at, (_, output) in enumerate(running)]
 
 
-def audit_hours(units, forecast, rows, not_covered, with_surplus, not_secure):
+def audit_hours(units, forecast, notices, rows, not_covered, with_surplus, not_secure):
     """Checks each hour's row and notes, and returns the shortfall, the surplus and the missing reserve."""
     assert [row[0] for row in rows] == [hour["hour"] for hour in forecast]
     assert not_covered == [[row[0], f"{row[-3]} MW short"] for row in rows if row[-3] != "0"]
@@ -80,13 +116,13 @@ def audit_hours(units, forecast, rows, not_covered, with_surplus, not_secure):
     assert [line[0] for line in not_secure] == [row[0] for row in rows if row[-1] == "NO"]
 
     reasons, missing_reserve = dict(not_secure), 0
-    for hour, (label, demand, *cells, output, short, surplus, secure) in zip(forecast, rows):
+    for at, (label, demand, *cells, output, short, surplus, secure) in enumerate(rows):
         assert len(cells) == len(units)
-        assert int(output) + int(short) == int(demand) == hour["demand_mw"]
+        assert int(output) + int(short) == int(demand) == forecast[at]["demand_mw"]
         assert int(output) + int(surplus) == sum(int(cell) for cell in cells if cell.isdigit())
         assert min(int(short), int(surplus)) == 0
 
-        all_trips = trips(units, cells)
+        all_trips = trips([derated(unit, notices, at) for unit in units], cells)
         missing = max([0] + [lost - cover for lost, cover in all_trips])
         assert secure == ("yes" if short == "0" and missing == 0 else "NO")
         if missing > 0:
@@ -151,13 +187,19 @@ def section(lines, title):
     return table(lines[1:])
 
 
-def audit_sheet(units, forecast, sheet):
-    hourly, orders, short, surplus, insecure, costs, verdicts = [part.splitlines() for part in sheet.split("\n\n")]
+def audit_sheet(units, forecast, notices, sheet):
+    """`notices` is None for a run without that option."""
+    parts = [part.splitlines() for part in sheet.split("\n\n")]
+    hourly, orders, *listed, short, surplus, insecure, costs, verdicts = parts
     header, *rows = section(hourly, "Hourly sheet, in MW")
     assert header == ["Hour", "Demand", *(unit["name"] for unit in units), "Output", "Short", "Surplus", "Secure"]
+    expected = [] if notices is None else [[notice_line(notice, rows) for notice in notices]]
+    assert [section(lines, "Notices") for lines in listed] == expected
+    audit_notices(units, notices, rows)
     megawatts = audit_hours(
         units,
         forecast,
+        notices,
         rows,
         section(short, "Hours that aren't covered"),
         section(surplus, "Hours with a surplus"),
@@ -167,17 +209,21 @@ def audit_sheet(units, forecast, sheet):
     audit_verdicts([*megawatts, total], verdicts)
 
 
-def audit(units_path, forecast_path, *options):
+def audit(units_path, forecast_path, *options, notices=None):
+    if notices is not None:
+        with open("notices.csv", "w", newline="") as file:
+            csv.writer(file).writerows([["unit", "kind", "from", "to", "mw"], *notices])
+        options += ("--notices", "notices.csv")
     run = subprocess.run(
         [os.environ["PROGRAM"], units_path, forecast_path, *options], capture_output=True, text=True
     )
     assert run.stderr == "", run.stderr
-    audit_sheet(read_rows(units_path), read_rows(forecast_path), run.stdout)
+    audit_sheet(read_rows(units_path), read_rows(forecast_path), notices, run.stdout)
     assert run.returncode == (0 if "Hours that aren't covered: none" in run.stdout else 1)
     return run.stdout
 
 
-def audit_inputs(units, demand):
+def audit_inputs(units, demand, notices=None):
     with open("units.csv", "w", newline="") as file:
         writer = csv.DictWriter(file, units[0].keys())
         writer.writeheader()
@@ -185,10 +231,10 @@ def audit_inputs(units, demand):
     with open("forecast.csv", "w") as file:
         file.write("hour,demand_mw\n")
         file.writelines(f"{hour},{megawatts}\n" for hour, megawatts in enumerate(demand))
-    return audit("units.csv", "forecast.csv", "--effort", "1")
+    return audit("units.csv", "forecast.csv", "--effort", "1", notices=notices)
 
 
-def audit_station(copies, hours, low, high):
+def audit_station(copies, hours, low, high, notices=None):
     """Audits copies of the example's units, for a demand that swings between two shares of them."""
     rng, units = random.Random(1), []
     for copy in range(copies):
@@ -198,7 +244,7 @@ def audit_station(copies, hours, low, high):
 
     capacity = int(sum(unit["max_mw"] for unit in units))
     shares = [low + (high - low) * math.sin(math.pi * hour / 24) ** 2 for hour in range(hours)]
-    return audit_inputs(units, [round(capacity * share) for share in shares])
+    return audit_inputs(units, [round(capacity * share) for share in shares], notices)
 
 
 def odd_unit(rng, name, most_mw, most_cents):
@@ -232,14 +278,40 @@ def audit_odd_station(seed):
     return audit_inputs(units, [rng.randint(0, peak) for _ in range(rng.randint(1, 12))])
 
 
-def expect_every_figure_read(units, forecast, sheet):
+def notices_kept_by(sheet, rng, count):
+    """Notices that this sheet only just keeps, so that they can't be impossible."""
+    header, *rows = table(sheet.split("\n\n")[0].splitlines()[1:])
+    notices = []
+    for _ in range(count):
+        at, first = rng.randrange(2, len(header) - 4), rng.randrange(len(rows))
+        last = min(first + rng.randrange(4), len(rows) - 1)
+        cells = [row[at] for row in rows[first:last + 1]]
+        outputs = [int(cell) for cell in cells if cell.isdigit()]
+        choices = [("max", max(outputs, default=0))]
+        if len(outputs) == len(cells):
+            choices += [("run", min(outputs)), ("run", None)]
+        if set(cells) == {"-"}:
+            choices += [("out", None)] * 2
+        kind, mw = rng.choice(choices)
+        notices.append(Notice(header[at], kind, first, last, mw))
+    return notices
+
+
+def audit_odd_notices(seed):
+    """Audits an odd station again, with another demand, under notices that its first sheet kept."""
+    rng, sheet = random.Random(seed), audit_odd_station(seed)
+    demand = [hour["demand_mw"] for hour in reversed(read_rows("forecast.csv"))]
+    return audit_inputs(read_rows("units.csv"), demand, notices_kept_by(sheet, rng, rng.randint(0, 20)))
+
+
+def expect_every_figure_read(units, forecast, notices, sheet):
     """Tests the audit itself, which has to notice a change to any one figure of a sheet."""
     for figure in re.finditer(r"\d+", sheet):
         if re.search(r"not below \S*$", sheet[:figure.start()]):
             continue  # Only a known best plan can check that figure.
         changed = sheet[:figure.start()] + str(int(figure[0]) + 1) + sheet[figure.end():]
         try:
-            audit_sheet(units, forecast, changed)
+            audit_sheet(units, forecast, notices, changed)
         except AssertionError:
             continue
         raise AssertionError(f"nothing checks the last figure of ...{sheet[:figure.end()][-60:]!r}")
@@ -266,11 +338,27 @@ hard_day = audit_station(copies=1, hours=24, low=0.05, high=1.1)
 assert re.search(r"The shortfall of \S+ MWh is unavoidable", hard_day)
 assert re.search(r"The surplus of \S+ MWh is unavoidable", hard_day)
 assert hard_day == audit_station(copies=1, hours=24, low=0.05, high=1.1)
-expect_every_figure_read(read_rows("units.csv"), read_rows("forecast.csv"), hard_day)
+expect_every_figure_read(read_rows("units.csv"), read_rows("forecast.csv"), None, hard_day)
+
+day_notices = [
+    Notice("Coal1_0", "out", 10, 14, None),
+    Notice("Gas1_0", "max", 0, 23, 120),
+    Notice("Gas2_0", "run", 6, 9, None),
+    Notice("Gas2_0", "run", 7, 7, 80),
+]
+noticed_day = audit_station(copies=1, hours=24, low=0.3, high=0.7, notices=day_notices)
+expect_every_figure_read(read_rows("units.csv"), read_rows("forecast.csv"), day_notices, noticed_day)
 
 assert "NO" not in audit_station(copies=4, hours=48, low=0.35, high=0.8)
-assert "aren't covered: none" in audit_station(copies=17, hours=168, low=0.35, high=0.8)
+week = audit_station(copies=17, hours=168, low=0.35, high=0.8)
+assert "aren't covered: none" in week
+week_notices = notices_kept_by(week, random.Random(1), 500)
+assert "aren't covered: none" in audit_station(copies=17, hours=168, low=0.35, high=0.8, notices=week_notices)
 
 odd_sheets = "".join(audit_odd_station(seed) for seed in range(300))
 for words in ["hot start, on in", "cold start, on in", "on at once", "stop", "a trip could", "isn't met"]:
     assert words in odd_sheets, f"no sheet had {words!r} to check"
+
+noticed_sheets = "".join(audit_odd_notices(seed) for seed in range(300, 500))
+for words in ["Notices: none", "  out  ", "at most", "must run\n", "MW or more"]:
+    assert words in noticed_sheets, f"no sheet had {words!r} to check"
