@@ -88,7 +88,7 @@ pub spec fn is_balanced(standing: Balance, demand: Int, activities: [Activity]) 
 }
 
 // The most that a unit could be giving an hour after a trip.
-spec fn reach(unit: Rating, activity: Activity) -> Int {
+pub spec fn reach(unit: Rating, activity: Activity) -> Int {
   if activity is :running(output) { min(output + unit.ramp, unit.max_output) } else { 0 }
 }
 

@@ -2,10 +2,12 @@
 // someone who's checking the sheet would, and uses none of the code that works those out.
 part of plans
 
-// Each unit has a schedule for the whole forecast, which keeps its rules.
+// Each unit has a schedule for the whole forecast, which keeps its rules and its notices.
 pub spec fn can_all_follow(station: Station, schedules: [List<Activity>]) -> Bool {
   schedules.size == station.fleet.size and every at, schedule in schedules {
-    schedule.size == station.demand.size and units.keeps_rules(station.fleet[at], schedule)
+    schedule.size == station.demand.size
+      and units.keeps_rules(station.fleet[at], schedule)
+      and notices.keeps_notices(station.notices.list, at, schedule)
   }
 }
 
@@ -31,6 +33,17 @@ pub spec fn is_true_of_hour(standing: Hour, plan: Plan, hour: Int) -> Bool {
     and standing.is_secure
       == (standing.balance.shortfall == 0 and hours.survives_any_trip(fleet, activities))
     and hours.is_worst_trip(standing.trip, fleet, activities)
+}
+
+// After a trip, each unit could give all that it's counted on for, and break no notice in that
+// hour.
+pub proof fn cover_breaks_no_notice(plan: Plan, hour: Size, at: Size, raised: Megawatts) {
+  require hour < plan.station.demand.size and at < plan.station.fleet.size
+
+  spec planned = plan.schedules[at][hour]
+  claim if planned.output() < raised <= hours.reach(ratings(plan, hour)[at], planned) {
+    notices.keeps_notices_at(plan.station.notices.list, at, hour, :running(raised))
+  }
 }
 
 // How far the units' output is above demand, which is negative in an hour that's short.

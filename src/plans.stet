@@ -10,6 +10,9 @@ pub data Station { fleet: List<Unit>, demand: List<Megawatts>, notices: Notices 
 
 pub fn Station.rating(self, unit_index: Size, hour: Size) -> Rating {
   require unit_index < @fleet.size
+  spec own = @fleet[unit_index]
+  claim result.ramp == own.ramp
+  claim notices.is_lowest_max(result.max_output, own.max_output, @notices.list, unit_index, hour)
 
   unit = @fleet[unit_index]
   Rating {
@@ -33,6 +36,9 @@ pub type Plan { pub readonly station: Station, pub readonly schedules: List<List
   claim @schedules.size == @station.fleet.size
   claim every schedule in @schedules { schedule.size == @station.demand.size }
   claim every at, schedule in @schedules { units.keeps_rules(@station.fleet[at], schedule) }
+  claim every at, schedule in @schedules {
+    notices.keeps_notices(@station.notices.list, at, schedule)
+  }
 
 // The only way to make a Plan. Returns none if a schedule is missing or breaks its unit's rules or
 // notices.
