@@ -2,9 +2,11 @@
 //
 // It works back from the last hour, and does a fixed amount of work for each, however large the
 // unit's figures are.
+part outlook_rules
+
 import ./notices { Limit }
 import ./plans { Station }
-import ./units { Heat, State, Unit }
+import ./units { Activity, Heat, State, Unit }
 
 // The outputs from `low` to `high`, for a unit that has been running for at least `hours_on`.
 pub data Window { low: Int, high: Int, hours_on: Size = 0 }
@@ -26,12 +28,18 @@ pub data Prospect {
   until_cold_start: Size = 0,  // the same for a cold one
 }
 
+const end_of_forecast = Prospect { window: Window { low: 0, high: 1_000_000 } }
+
 // The unit's outlook as the forecast begins, if only its first `hour_count` hours are looked at.
 pub fn outlook(station: Station, unit_index: Size, hour_count: Size) -> List<Prospect> {
+  require unit_index < station.fleet.size
+  claim result.size == hour_count + 1 and is_outlook(result, station, unit_index, 0)
+
   unit = station.fleet[unit_index]
-  end = Prospect { window: Window { low: unit.min_output, high: unit.max_output } }
-  var prospects = List.filled(hour_count + 1, end)
+  var prospects = List.filled(hour_count + 1, end_of_forecast)
   for hour in reverse 0..hour_count {
+    invariant prospects.size == hour_count + 1 and is_outlook(prospects, station, unit_index, hour)
+
     prospects[hour] =
       prospect_before(unit, station.notices.limit(unit_index, hour), prospects[hour + 1..])
   }
@@ -106,6 +114,8 @@ pub fn outputs(unit: Unit, window: Window?, state: State) -> Window? {
 
 // Whether the unit can keep all of the notices that `ahead` is the outlook for, from `state`.
 pub fn can_keep(unit: Unit, ahead: [Prospect], state: State) -> Bool {
+  require ahead.size > 0
+
   (now, end) = (ahead[0], ahead.size - 1)
   match state {
     :running(hours, output) => outputs(unit, now.window, state) is not none
@@ -131,6 +141,12 @@ pub data Impasse { unit: Size, hour: Size }
 
 // Finds the first unit that can't keep its notices, and the first hour by which it can't.
 pub fn first_impasse(station: Station) -> Impasse? {
+  claim if result is some(impasse) {
+    impasse.unit < station.fleet.size
+      and impasse.hour < station.demand.size
+      and must_break_notice(station, impasse.unit, impasse.hour + 1)
+  }
+
   hour_count = station.demand.size
   for unit in 0..station.fleet.size {
     if can_keep_for(station, unit, hour_count) { continue }
@@ -144,6 +160,18 @@ pub fn first_impasse(station: Station) -> Impasse? {
 }
 
 fn can_keep_for(station: Station, unit_index: Size, hour_count: Size) -> Bool {
+  require unit_index < station.fleet.size
+  claim result or must_break_notice(station, unit_index, hour_count)
+
   unit = station.fleet[unit_index]
-  can_keep(unit, outlook(station, unit_index, hour_count), unit.state)
+  ahead = outlook(station, unit_index, hour_count)
+  prove every schedule: List<Activity> {
+    if is_way_through(station, unit_index, hour_count, schedule) {
+      can_keep(unit, ahead, unit.state)
+    }
+  } by {
+    allows_schedule(ahead, station, unit_index, schedule, 0, unit.state)
+  }
+
+  can_keep(unit, ahead, unit.state)
 }

@@ -35,7 +35,8 @@ pub data Unit {
   state: State,  // just before the forecast's first hour
 }
   where min_output <= max_output,
-    if state is :running(_, output) { min_output <= output <= max_output } else { true }
+    if state is :running(_, output) { min_output <= output <= max_output } else { true },
+    if state is :off(hours) | :running(hours, _) { hours <= 1_000_000 } else { true }
 
 pub fn Activity.output(self) -> Megawatts {
   if self is :running(output) { output } else { 0 }
