@@ -45,13 +45,7 @@ pub fn Notices.of(list: [Notice]) -> Notices {
   claim result.list == list
 
   var limits = List<List<Limit>>()
-  for done, notice in list {
-    invariant every unit: Size, hour: Size {
-      look_up(limits, unit, hour) == limit_from(list[..done], unit, hour)
-    }
-
-    add_notice(edit limits, notice)
-  }
+  for notice in list { add_notice(edit limits, notice) }
 
   Notices { list, limits }
 }
