@@ -35,12 +35,9 @@ None.
 - Input is refused if the dearest conceivable plan would cost more than about 9 × 10^16.
 - Clock hours after the first midnight are shown as `06:00+1`.
 - Columns may come in any order and case, other columns are ignored unless two share a name, and semicolons or tabs may stand for commas.
-- A unit that's `out` neither runs nor warms up, and those hours are time off, both for its minimum time off and for going cold.
-- A `max` limits both output and cover in its own hours. Below the unit's minimum output it stops the unit from running, but not from warming up.
 - Only an hour's own notices limit its cover. A unit that's on its way down to an outage still counts in full.
 - A `run` with no `mw` is kept by running at 0 MW, if the unit's minimum is 0.
-- Where notices overlap, all of them apply.
 - A notice can't call off a start that's under way. If that start runs into an outage, the notices are refused.
 - A notice's unit is matched as duplicate names are, and its hours have to be the sheet's labels, with or without leading zeros. So `24:00` is refused, and so is `00:00` for `00:00+1`.
 - A notices file whose header lacks one of the five columns is refused even if it has no rows, since that line may be a notice.
-- Bad rows are reported before impossible notices. Those name the first such unit in the units' order, and the first hour by which it must have broken one.
+- Bad rows are reported before impossible notices, and the first unit is the first in the units file.

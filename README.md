@@ -30,7 +30,7 @@ Part of what that prints:
 the sheet couldn't be written.
 
 ## The input
-Both files are CSV with a header. Power is in whole megawatts and time in whole hours, each up to a
+Each file is CSV with a header. Power is in whole megawatts and time in whole hours, each up to a
 million. Money has at most two decimals, and goes up to a billion.
 
 | Column for a unit | Meaning |
@@ -49,10 +49,34 @@ The forecast has `hour` and `demand_mw`, for any number of hours in a row. Name 
 (`06:00`), or by number (1, 2, 3), which also suits a day when the clocks change. The plan sees nothing
 past the last hour, so include the next morning if the evening's stops should allow for it.
 
+## Outages, derates and must-run hours
+`--notices FILE` reads a third file, with a row for each notice:
+
+    unit,kind,from,to,mw
+    Coal1,out,10:00,14:00,
+    Gas1,max,,,120
+    Gas2,run,06:00,09:00,
+    Gas2,run,7:00,7:00,80
+
+| Kind | Meaning |
+|-|-|
+| `out` | The unit neither runs nor warms up, and its cells show `out`. This counts towards its minimum time off and towards going cold. Leave `mw` empty |
+| `max` | It gives at most `mw`, and is cover for a trip only up to that. Below its minimum it can't run, but may warm up |
+| `run` | It runs, and gives at least `mw` if that's filled in |
+
+`from` and `to` are hours as the sheet labels them, such as `06:00`, `06:00+1` or `7`, and both are
+included. Left empty, they're the first hour and the last. Where notices overlap, all of them apply. The
+sheet lists them after the orders.
+
+A notice never excuses a unit from its own rules, so the plan brings it down, or starts and raises it, in
+time. If a unit can't keep its notices whatever it does, there's no sheet, and the exit code is 2. The
+message names the first such unit, and the first hour by which it must have broken one.
+
 ## How it decides
-It looks for the least shortfall, then the least surplus, then the least missing reserve, and then the
-least cost. An hour's missing reserve is the power that the other running units couldn't replace
-within an hour of the worst trip.
+Notices come before every aim, even if that means a shortfall or a surplus, and the sheet's last lines
+speak only of the plans that keep them. Among those, it looks for the least shortfall, then the least
+surplus, then the least missing reserve, and then the least cost. An hour's missing reserve is the power
+that the other running units couldn't replace within an hour of the worst trip.
 
 The search is by branch and bound, and its work is limited, so the sheet's last lines say whether each
 of those is unavoidable or how much lower it might be. `--effort N` allows roughly N seconds for each
@@ -62,21 +86,28 @@ The example takes under a second. On 120 generated days for 3 to 12 units, the d
 seconds. It always settled the shortfall and the surplus, and the missing reserve in all but four. The
 cost was settled in about three in four, and the gap was otherwise up to 11%.
 
+Notices add little work of their own. But like a change of demand, they can make a day harder or easier to
+settle. With up to four at random, the example took under 2 seconds in 57 runs of 59, and 10 in the others.
+
 With 30 units or more, or a whole week, the default can take 40 seconds, and often leaves the surplus
 unsettled if the nights are very low. For one week of 60 units it left 14,382 MWh, and `--effort 60` cut
 that to 5,095. So read the sheet's last lines. Memory grows with the units times the hours, and is about
 0.6 GB for six units over a year.
 
 ## What's proved, and what's tested
-The proofs begin with the units and the demand as they were read, and end with the figures that are
-handed to the sheet. They don't cover reading the files or printing, or say that a run always finishes.
+The proofs begin with the units, the demand and the notices as they were read, and end with the figures
+that are handed to the sheet. They don't cover reading the files or printing, or say that a run always
+finishes.
 
 **Proved:**
-- The plan is for the units and the demand that the search was given.
+- The plan is for the units, the demand and the notices that the search was given.
 - Each hour, output plus shortfall equals demand, and the units give exactly the output plus the
   surplus. Neither shortfall nor surplus is negative, and no hour has both.
 - An hour is secure exactly when demand is met and, whichever unit trips, the other running units could
-  make up its output within their ramp rates and maximums.
+  make up its output within their ramp rates, their maximums and any `max` notices for that hour. Giving
+  that much would break none of that hour's notices.
+- Notices are called impossible only if every schedule that keeps the named unit's own rules breaks one
+  of them by the named hour.
 - If a trip couldn't be made good, its two figures are one unit's output and what the others could add,
   and no other trip would leave more power lost.
 - A unit's orders are exactly the starts and stops in its schedule, and each start is hot or cold by the
@@ -88,8 +119,9 @@ handed to the sheet. They don't cover reading the files or printing, or say that
 
 **Checked on every run,** by a check that's proved to refuse just the schedules that break a rule: each
 unit keeps its output range, ramp rate, minimum times on and off, and warm-up time, counting from its
-present state. No start is called off, held, or ordered too late to give power within the forecast. If
-the search ever proposed a plan that broke one of these, the program would stop and print no sheet.
+present state, and keeps each of its notices. No start is called off, held, or ordered too late to give
+power within the forecast. If the search ever proposed a plan that broke one of these, the program would
+stop and print no sheet.
 
 **Only tested:**
 - That the search finds the best plan, and that "unavoidable", "not below" and "within 0.01%" are true.
@@ -97,9 +129,14 @@ the search ever proposed a plan that broke one of these, the program would stop 
   five hours. Its printed verdicts are also compared with the exact best for a whole day, on three to five
   units of up to 400 MW, of which at most two are held back by their ramp rates. That includes searches
   that are cut short, and prices that nearly tie. No best is known for a larger station, so with eight
-  units the verdicts are only set against other plans.
+  units the verdicts are only set against other plans. With notices, the comparisons are for up to three
+  tiny units over six hours, and for three large ones over a day.
+- That all impossible notices are refused, that the unit and the hour that are named are the first, and
+  that any other notices get a plan. Refusals are compared with trying every schedule of a tiny unit over
+  16 hours.
 - Reading the files, and printing the sheet. test/audit.py checks every figure but a "not below" against
-  the input files alone, for up to 102 units over a week, and for 300 small stations with odd figures.
+  the input files alone, for up to 102 units over a week, and for 500 small stations with odd figures.
+  The week and 200 of those are also run with notices.
 - That the search never stops on an error of its own, and that the sums for an accepted input can't
   overflow.
 - That memory stays in proportion to the input and the effort.
