@@ -1,7 +1,7 @@
 # Notes
 
 ## Open questions
-None.
+- With `--until`, the ticket gives the closing lines the amounts in the hours shown. But the plan may accept a shortfall in those hours to avoid a larger one later, and calling that unavoidable would break rule 7. Such a line says "might be cut, but not below ...", and that a cut would add as much or more to the later hours. Is that the wording that you want?
 
 ## Rules that must always hold
 1. Each hour, output plus shortfall equals demand, in whole megawatts. Surplus is shown separately, and no hour has both.
@@ -10,9 +10,10 @@ None.
 4. No unit gives power before it has warmed up.
 5. An hour is marked secure only if the other running units could replace any one that trips, without power that a notice rules out in that hour.
 6. The total is what the sheet's own orders and outputs cost, to the cent.
-7. The sheet never calls a shortfall or a surplus unavoidable if some schedule that keeps the notices avoids it, other than by trading surplus for shortfall.
+7. The sheet never calls a shortfall or a surplus unavoidable if some schedule that keeps the notices avoids it, other than by trading surplus for shortfall. That includes a schedule that only moves it past the sheet's last hour.
 8. No sheet breaks a notice, or breaks a unit's own rules to keep one.
 9. Notices are refused as impossible only if no schedule keeps them.
+10. With `--until`, the rows and orders are just those that the whole sheet has for those hours, given the same files and effort. Rule 6 is then about the orders and outputs that are shown.
 
 ## Other rules
 - The plan makes no guess at the day after the forecast. The user adds the next morning to it.
@@ -38,6 +39,11 @@ None.
 - Only an hour's own notices limit its cover. A unit that's on its way down to an outage still counts in full.
 - A `run` with no `mw` is kept by running at 0 MW, if the unit's minimum is 0.
 - A notice can't call off a start that's under way. If that start runs into an outage, the notices are refused.
-- A notice's unit is matched as duplicate names are, and its hours have to be the sheet's labels, with or without leading zeros. So `24:00` is refused, and so is `00:00` for `00:00+1`.
+- A notice's unit is matched as duplicate names are, and its hours have to be the forecast's labels, with or without leading zeros. So `24:00` is refused, and so is `00:00` for `00:00+1`.
 - A notices file whose header lacks one of the five columns is refused even if it has no rows, since that line may be a notice.
 - Bad rows are reported before impossible notices, and the first unit is the first in the units file.
+- `--until` ends the table, the orders, the lists of hours, the cost table and the exit code with its hour. The whole forecast is still planned, and every notice is listed.
+- A start that's ordered in the hours shown is charged in full, even if its power comes later.
+- The closing lines on shortfall, surplus and missing reserve give the amounts in the hours shown, and their "unavoidable" and "not below" are about those hours too. Their "without more ..." is about the whole forecast, so a surplus that prevents a later shortfall is unavoidable.
+- The closing line on cost is for the whole forecast, and says how many hours that is if some aren't shown. A plan that costs nothing has no such line.
+- The hour of `--until` is matched as a notice's is, but can't be empty. It's checked before the notices are read.
