@@ -83,7 +83,7 @@ fn headroom(unit: Unit, limit: Limit) -> Int { (limit.most - unit.min_output).cl
 
 fn Model.add_slots(edit self, plan: Plan, unit_index: Size) -> List<Slot> {
   (unit, schedule) = (plan.station.fleet[unit_index], plan.schedules[unit_index])
-  orders = plan.orders(unit_index)
+  orders = plan.orders_before(unit_index, schedule.size)
   var slots = List<Slot>()
   for hour, activity in schedule {
     action = orders.first_where(order => order.hour == hour)?.action

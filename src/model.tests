@@ -24,7 +24,7 @@ fn expect_plan(first: Plan, seed: Int, work: Int) {
   }
 
   values = branching.minimize(program, model.values, branching.Limits { work }).values
-  expect model.plan(values).cost().total() == programs.evaluate(model.amount(:cost), values)
+  expect model.plan(values).amount(:cost) == programs.evaluate(model.amount(:cost), values)
 }
 
 test "every solution is a plan, with the same cost" (seed: u32) {
@@ -90,7 +90,8 @@ test "a long warm-up that's counted by tallies stays out of an outage" {
   model = Model.of(Plan.of(station, [List.filled(300, Activity.off)]) else panic("it's off"))
   limits = branching.Limits { work: 200_000_000 }
   values = branching.minimize(model.program_for(:shortfall), model.values, limits).values
-  expect model.plan(values).orders(0) == [plans.Order { hour: 71, action: :start(:cold) }]
+  expect model.plan(values).orders_before(0, 300)
+    == [plans.Order { hour: 71, action: :start(:cold) }]
 }
 
 test "tallies count each hour of a stretch just once" (first: u8, length: u8) {
@@ -100,5 +101,6 @@ test "tallies count each hour of a stretch just once" (first: u8, length: u8) {
   last = Int(first) + length - 1
   expect between(model.slots[0], first, last).sum(tally => tally.hours) == length
   expect programs.evaluate(stops(model.slots[0], first, last), model.values)
-    == plan.orders(0).count(order => order.action is :stop and first <= order.hour <= last)
+    == plan.orders_before(0, 512)
+      .count(order => order.action is :stop and first <= order.hour <= last)
 }

@@ -94,19 +94,20 @@ proof fn warms_until_ready(unit: Unit, schedule: [Activity], hour: Size, heat: H
   if waited > 0 { warms_until_ready(unit, schedule, hour, heat, waited - 1) }
 }
 
-// Each of these three is a line of the sheet's cost table, for the first `count` units.
-pub spec fn fuel_bill(plan: Plan, count: Int) -> Int {
-  range_list(0, count).sum(at => fuel_charge(plan.station.fleet[at], plan.schedules[at]))
+// Each of these three is a line of the sheet's cost table, for the first `count` units in the hours
+// before `end`.
+pub spec fn fuel_bill(plan: Plan, count: Int, end: Size) -> Int {
+  range_list(0, count).sum(at => fuel_charge(plan.station.fleet[at], plan.schedules[at][..end]))
 }
 
-pub spec fn running_bill(plan: Plan, count: Int) -> Int {
-  range_list(0, count).sum(at => running_charge(plan.station.fleet[at], plan.schedules[at]))
+pub spec fn running_bill(plan: Plan, count: Int, end: Size) -> Int {
+  range_list(0, count).sum(at => running_charge(plan.station.fleet[at], plan.schedules[at][..end]))
 }
 
-pub spec fn starts_bill(plan: Plan, count: Int) -> Int {
+pub spec fn starts_bill(plan: Plan, count: Int, end: Size) -> Int {
   range_list(0, count).sum(at => {
     unit = plan.station.fleet[at]
-    starts_charge(unit, orders_before(unit, plan.schedules[at], plan.station.demand.size))
+    starts_charge(unit, orders_before(unit, plan.schedules[at], end))
   })
 }
 

@@ -72,26 +72,26 @@ pub fn Plan.hour(self, hour: Size) -> Hour {
   hours.assess(fleet, @station.demand[hour], @activities(hour))
 }
 
-pub fn Plan.all_hours(self) -> List<Hour> {
-  claim result.size == @station.demand.size
+pub fn Plan.hours_before(self, end: Size) -> List<Hour> {
+  require end <= @station.demand.size
+  claim result.size == end
   claim every hour, standing in result { is_true_of_hour(standing, self, hour) }
 
-  List.filled_by(@station.demand.size, hour => @hour(hour))
+  List.filled_by(end, hour => @hour(hour))
 }
 
 // An order is given as its hour begins.
 pub type Action = start(Heat) | stop
 pub data Order { hour: Size, action: Action }
 
-pub fn Plan.orders(self, unit_index: Size) -> List<Order> {
-  require unit_index < @station.fleet.size
-  claim result
-    == orders_before(@station.fleet[unit_index], @schedules[unit_index], @station.demand.size)
+pub fn Plan.orders_before(self, unit_index: Size, end: Size) -> List<Order> {
+  require unit_index < @station.fleet.size and end <= @station.demand.size
+  claim result == orders_before(@station.fleet[unit_index], @schedules[unit_index], end)
 
   unit = @station.fleet[unit_index]
   schedule = @schedules[unit_index]
   var orders = List<Order>(), state = unit.state
-  for hour, activity in schedule {
+  for hour, activity in schedule[..end] {
     invariant units.describes(state, unit, schedule, hour)
 
     if state is :off(hours_off) and activity is not :off {
@@ -110,30 +110,32 @@ pub data Cost { energy: Int = 0, running: Int = 0, starts: Int = 0 }
 
 pub fn Cost.total(self) -> Int { @energy + @running + @starts }
 
-pub fn Plan.cost(self) -> Cost {
-  claim result.energy == fuel_bill(self, @station.fleet.size)
-  claim result.running == running_bill(self, @station.fleet.size)
-  claim result.starts == starts_bill(self, @station.fleet.size)
+// A start that's ordered before `end` is charged in full, even if its power comes later.
+pub fn Plan.cost_before(self, end: Size) -> Cost {
+  require end <= @station.demand.size
+  claim result.energy == fuel_bill(self, @station.fleet.size, end)
+  claim result.running == running_bill(self, @station.fleet.size, end)
+  claim result.starts == starts_bill(self, @station.fleet.size, end)
 
   var cost = Cost {}
   for at, unit in @station.fleet {
-    invariant cost.energy == fuel_bill(self, at)
-    invariant cost.running == running_bill(self, at)
-    invariant cost.starts == starts_bill(self, at)
+    invariant cost.energy == fuel_bill(self, at, end)
+    invariant cost.running == running_bill(self, at, end)
+    invariant cost.starts == starts_bill(self, at, end)
 
-    for hour, activity in @schedules[at] {
-      invariant cost.energy == fuel_bill(self, at) + fuel_charge(unit, @schedules[at][..hour])
+    for hour, activity in @schedules[at][..end] {
+      invariant cost.energy == fuel_bill(self, at, end) + fuel_charge(unit, @schedules[at][..hour])
       invariant cost.running
-        == running_bill(self, at) + running_charge(unit, @schedules[at][..hour])
+        == running_bill(self, at, end) + running_charge(unit, @schedules[at][..hour])
 
       :running(output) = activity else continue
       cost.energy += output * unit.energy_cost
       cost.running += unit.running_cost
     }
 
-    orders = @orders(at)
+    orders = @orders_before(at, end)
     for done, order in orders {
-      invariant cost.starts == starts_bill(self, at) + starts_charge(unit, orders[..done])
+      invariant cost.starts == starts_bill(self, at, end) + starts_charge(unit, orders[..done])
 
       if order.action is :start(heat) { cost.starts += unit.start(heat).cost }
     }
@@ -146,30 +148,33 @@ pub fn Plan.cost(self) -> Cost {
 pub type Aim = shortfall | surplus | missing_reserve | cost
 
 // In megawatt-hours, or for the cost, in cents.
-pub fn Plan.amount(self, aim: Aim) -> Int {
+pub fn Plan.amount_before(self, aim: Aim, end: Size) -> Int {
+  require end <= @station.demand.size
   spec fleet = @station.fleet
-  spec forecast = range_list(0, @station.demand.size)
-  claim if aim is :shortfall { result == forecast.sum(hour => max(-excess(self, hour), 0)) }
-  claim if aim is :surplus { result == forecast.sum(hour => max(excess(self, hour), 0)) }
+  spec counted = range_list(0, end)
+  claim if aim is :shortfall { result == counted.sum(hour => max(-excess(self, hour), 0)) }
+  claim if aim is :surplus { result == counted.sum(hour => max(excess(self, hour), 0)) }
   claim if aim is :missing_reserve {
     result
-      == forecast.sum(hour => hours.worst_gap(ratings(self, hour), column(self, hour), fleet.size))
+      == counted.sum(hour => hours.worst_gap(ratings(self, hour), column(self, hour), fleet.size))
   }
 
   claim if aim is :cost {
     result
-      == fuel_bill(self, fleet.size)
-        + running_bill(self, fleet.size)
-        + starts_bill(self, fleet.size)
+      == fuel_bill(self, fleet.size, end)
+        + running_bill(self, fleet.size, end)
+        + starts_bill(self, fleet.size, end)
   }
 
   match aim {
-    :shortfall => @all_hours().sum(hour => hour.balance.shortfall)
-    :surplus => @all_hours().sum(hour => hour.balance.surplus)
-    :missing_reserve => @all_hours().sum(hour => hour.trip.missing_reserve())
-    :cost => @cost().total()
+    :shortfall => @hours_before(end).sum(hour => hour.balance.shortfall)
+    :surplus => @hours_before(end).sum(hour => hour.balance.surplus)
+    :missing_reserve => @hours_before(end).sum(hour => hour.trip.missing_reserve())
+    :cost => @cost_before(end).total()
   }
 }
+
+pub fn Plan.amount(self, aim: Aim) -> Int { @amount_before(aim, @station.demand.size) }
 
 // Of two plans, the one with the lower score is the better.
 pub fn Plan.score(self) -> List<Int> { Aim.all.map(aim => @amount(aim)) }

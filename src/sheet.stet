@@ -12,7 +12,7 @@ pub fn render(finding: Finding, labels: [Text], lists_notices: Bool = false) -> 
   require labels.size == finding.plan.station.demand.size
 
   plan = finding.plan
-  all_hours = plan.all_hours()
+  all_hours = plan.hours_before(labels.size)
   var sections: List<Text> = [
     "Hourly sheet, in MW\n" + hourly_table(plan, labels),
     section("Orders", order_rows(plan, labels)),
@@ -44,7 +44,7 @@ fn hourly_table(plan: Plan, labels: [Text]) -> Text {
 
   var alignments = List.filled(header.size, unicode.Align.right), rows: List<List<Text>> = [header]
   alignments[0] = :left
-  for at, hour in plan.all_hours() {
+  for at, hour in plan.hours_before(labels.size) {
     balance = hour.balance
     var row: List<Text> = [labels[at], "{balance.demand}"]
     for unit, activity in plan.activities(at) {
@@ -70,7 +70,7 @@ fn activity_text(activity: Activity, limit: Limit) -> Text {
 fn order_rows(plan: Plan, labels: [Text]) -> List<List<Text>> {
   var by_hour = List.filled(labels.size, List<List<Text>>())
   for at, unit in plan.station.fleet {
-    for order in plan.orders(at) {
+    for order in plan.orders_before(at, labels.size) {
       by_hour[order.hour].push([labels[order.hour], unit.name, action_text(unit, order.action)])
     }
   }
@@ -127,7 +127,7 @@ fn security_note(hour: Hour) -> Text? {
 }
 
 fn cost_table(plan: Plan) -> Text {
-  cost = plan.cost()
+  cost = plan.cost_before(plan.station.demand.size)
   rows: List<List<Text>> = [
     ["Fuel for output", money(cost.energy)],
     ["Hours of running", money(cost.running)],

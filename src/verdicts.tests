@@ -158,7 +158,8 @@ test "a demand that some plan for eight units meets exactly is met exactly" {
   set_time_limit(300s)
   seed = each(0..6)
   plan = random_plan(day_station(seed, 6, 2), seed)
-  demand = plan.all_hours().map(hour => units.Megawatts(hour.balance.output + hour.balance.surplus))
+  demand =
+    plan.hours_before(24).map(hour => units.Megawatts(hour.balance.output + hour.balance.surplus))
   known =
     Plan.of(Station { ..plan.station, demand }, plan.schedules) else panic("the units are the same")
   finding = search.best_plan(known.station, 300_000_000)
