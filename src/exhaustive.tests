@@ -1,7 +1,7 @@
 // The best score that a small station can have, by trying everything. It's written from SPEC.md and
 // NOTES.md, and calls none of the program's code.
 import ./notices { Kind }
-import ./plans { Station }
+import ./plans { Aim, Station }
 import ./units { Unit }
 
 // A unit that isn't running has been off for `hours`, unless it has a start to `wait` for.
@@ -125,7 +125,16 @@ fn move_unit(scores: Scores, at: Size, unit: Unit, kinds: [Kind]) -> Scores {
   next
 }
 
-pub fn best_score(station: Station) -> List<Int> {
+// One of the aims in megawatt-hours is counted only in the hours before `end`.
+pub data Cut { aim: Aim, end: Size }
+
+// What an hour adds to the shortfall, the surplus and the missing reserve of a score.
+pub fn counted(take amounts: [Int; 3], hour: Size, cut: Cut?) -> [Int; 3] {
+  if cut is some(Cut { aim, end }) and hour >= end { amounts[Int(aim)] = 0 }
+  amounts
+}
+
+pub fn best_score(station: Station, cut: Cut? = none) -> List<Int> {
   var scores = Map<List<Position>, [Int; 4]>()
   scores[station.fleet.map(first_position)] = [0; 4]
   for hour, demand in station.demand {
@@ -136,9 +145,9 @@ pub fn best_score(station: Station) -> List<Int> {
     most = maximums(station, hour)
     for positions, edit score in scores {
       generated = positions.sum(position => position.output)
-      score[0] += max(demand - generated, 0)
-      score[1] += max(generated - demand, 0)
-      score[2] += missing_reserve(station.fleet, most, positions)
+      missing = missing_reserve(station.fleet, most, positions)
+      amounts = [max(demand - generated, 0), max(generated - demand, 0), missing]
+      for at, amount in counted(amounts, hour, cut) { score[at] += amount }
     }
   }
 

@@ -5,7 +5,7 @@
 // Such a unit's output binds no other hour. Nor does the reserve depend on how the fast units share
 // their load, since a trip of one takes away its whole maximum, as output or as spare capacity. So
 // it's best to load the cheapest first.
-import ./exhaustive { Position }
+import ./exhaustive { Cut, Position }
 import ./notices { Kind }
 import ./plans { Station }
 import ./samples { odd_station, with_notices }
@@ -68,10 +68,10 @@ fn move_unit(scores: [i128], steps: [List<Step>], stride: Int) -> List<i128> {
 }
 
 // One hour of the forecast, with each unit's notices and maximum.
-data Hour { demand: Int, kinds: List<List<Kind>>, most: List<Int> }
+data Hour { at: Size, demand: Int, kinds: List<List<Kind>>, most: List<Int> }
 
 // Returns none if the positions break a notice. `fleet` has the cheapest unit first.
-fn hour_score(fleet: [Unit], edit positions: [Position], hour: Hour) -> i128? {
+fn hour_score(fleet: [Unit], edit positions: [Position], hour: Hour, cut: Cut?) -> i128? {
   var cost = 0
   for at, kinds in hour.kinds {
     edit position = positions[at]
@@ -95,10 +95,12 @@ fn hour_score(fleet: [Unit], edit positions: [Position], hour: Hour) -> i128? {
   }
 
   missing = exhaustive.missing_reserve(fleet, hour.most, positions)
-  ((i128(max(unmet, 0)) * base + max(-unmet, 0)) * base + missing) * base + cost
+  amounts = exhaustive.counted([max(unmet, 0), max(-unmet, 0), missing], hour.at, cut)
+  ((i128(amounts[0]) * base + amounts[1]) * base + amounts[2]) * base + cost
 }
 
-pub fn best_score(station: Station) -> List<Int> {
+// With a cut, the figures after its aim's mean nothing, since the fast units still follow demand.
+pub fn best_score(station: Station, cut: Cut? = none) -> List<Int> {
   cheapest_first =
     List.filled_by(station.fleet.size, at => at).sorted_by(at => station.fleet[at].energy_cost)
   fleet = cheapest_first.map(at => station.fleet[at])
@@ -120,7 +122,7 @@ pub fn best_score(station: Station) -> List<Int> {
   for now, demand in station.demand {
     most = exhaustive.maximums(station, now)
     kinds = cheapest_first.map(at => exhaustive.kinds_for(station, at, now))
-    hour = Hour { demand, kinds, most: cheapest_first.map(at => most[at]) }
+    hour = Hour { at: now, demand, kinds, most: cheapest_first.map(at => most[at]) }
     for at, each_graph in graphs { scores = move_unit(scores, each_graph.steps, strides[at]) }
     for combination, edit score in scores {
       if score == unreached { continue }
@@ -128,7 +130,7 @@ pub fn best_score(station: Station) -> List<Int> {
         positions[at] = each_graph.positions[combination % strides[at + 1] / strides[at]]
       }
 
-      score = if hour_score(fleet, edit positions, hour) is some(added) {
+      score = if hour_score(fleet, edit positions, hour, cut) is some(added) {
         score + added
       } else {
         unreached
@@ -152,4 +154,7 @@ test "the shortcuts give the same score as trying everything" (seed: u32, sped_u
   expect best_score(station) == exhaustive.best_score(station)
   noticed = with_notices(station, 5, seed)
   expect best_score(noticed) == exhaustive.best_score(noticed)
+  cut = Cut { aim: plans.Aim.all[seed % 3], end: 1 + seed / 3 % 3 }
+  expect best_score(noticed, cut)[..Int(cut.aim) + 1]
+    == exhaustive.best_score(noticed, cut)[..Int(cut.aim) + 1]
 }

@@ -297,20 +297,22 @@ fn Model.add_hour(edit self, hour: Size, planned: hours.Hour) {
   @totals.push(totals)
 }
 
-// The terms that add up to a plan's amount of `aim`.
-pub fn Model.amount(self, aim: Aim) -> List<Term> {
+// The terms that add up to a plan's amount of `aim`, in the hours before `end`.
+pub fn Model.amount_before(self, aim: Aim, end: Size) -> List<Term> {
   match aim {
-    :shortfall => @totals.flat_map(totals => times(1, totals.shortfall))
-    :surplus => @totals.flat_map(totals => times(1, totals.surplus))
-    :missing_reserve => @totals.flat_map(totals => times(1, totals.missing_reserve))
-    :cost => @cost()
+    :shortfall => @totals[..end].flat_map(totals => times(1, totals.shortfall))
+    :surplus => @totals[..end].flat_map(totals => times(1, totals.surplus))
+    :missing_reserve => @totals[..end].flat_map(totals => times(1, totals.missing_reserve))
+    :cost => @cost_before(end)
   }
 }
 
-fn Model.cost(self) -> List<Term> {
+pub fn Model.amount(self, aim: Aim) -> List<Term> { @amount_before(aim, @totals.size) }
+
+fn Model.cost_before(self, end: Size) -> List<Term> {
   var terms = List<Term>()
   for at, unit in @station.fleet {
-    for slot in @slots[at] {
+    for slot in @slots[at][..end] {
       terms += times(unit.running_cost + unit.min_output * unit.energy_cost, slot.running)
       terms += times(unit.energy_cost, slot.extra)
       for heat in Heat.all {
@@ -349,7 +351,7 @@ table weight(aim: Aim) -> Int {
 pub fn Model.blended_program(self, aim: Aim) -> Program {
   if aim is :cost { return @program_for(aim) }
   dearest = @station.fleet.map(price_of_one_hour).max() else 0
-  var objective = @cost().map(term => {
+  var objective = @amount(:cost).map(term => {
     coefficient = term.coefficient.mul_div(dearest_weight, dearest + 1, :half_even)
       else panic("that's at most the weight times a unit's output")
     Term { ..term, coefficient }

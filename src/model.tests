@@ -15,6 +15,13 @@ test "every plan is a solution, with the same score" (seed: u32) {
   expect_solution(random_plan(odd_station(seed, 3, 10), seed))
 }
 
+test "a solution has its plan's amounts in the first hours too" (seed: u32) {
+  (plan, end) = (random_plan(odd_station(seed, 3, 10), seed), 1 + seed % 10)
+  model = Model.of(plan)
+  expect Aim.all.map(aim => programs.evaluate(model.amount_before(aim, end), model.values))
+    == Aim.all.map(aim => plan.amount_before(aim, end))
+}
+
 // A random objective drives the solution into corners that no real aim would.
 fn expect_plan(first: Plan, seed: Int, work: Int) {
   model = Model.of(first)

@@ -1,0 +1,50 @@
+import ./exhaustive { Cut }
+import ./notices { Notices }
+import ./plans { Station }
+import ./samples { nimble, notice, odd_station, schedule, with_notices }
+import ./units { Unit }
+
+const ample = 1_000_000_000
+
+fn excerpt_of(station: Station, end: Size, work: Int = ample) -> Excerpt {
+  Excerpt.of(search.best_plan(station, work), end, work)
+}
+
+fn least_before(station: Station, end: Size) -> List<Int> {
+  megawatt_aims.map(aim => exhaustive.best_score(station, Cut { aim, end })[Int(aim)])
+}
+
+test "a shortfall that's accepted to avoid a later one isn't settled" {
+  unit = Unit { ..nimble(), min_off: 3, state: :running(5, 10) }
+  outage = Notices.of([notice(:out, 2, 2)])
+  excerpt = excerpt_of(Station { fleet: [unit], demand: [10, 10, 0, 30, 30], notices: outage }, 2)
+  expect excerpt.whole.plan.schedules == [schedule("- - - 30 30")]
+  expect excerpt.whole.is_settled(:shortfall) and excerpt.whole.plan.amount(:shortfall) == 20
+  expect excerpt.amount(:shortfall) == 20 and not excerpt.is_settled(:shortfall)
+}
+
+test "a surplus that prevents a later shortfall is settled" {
+  unit = Unit { ..nimble(), ramp: 10, state: :running(5, 10) }
+  excerpt = excerpt_of(Station { fleet: [unit], demand: [10, 30] }, 1)
+  expect excerpt.amount(:surplus) == 10 and excerpt.is_settled(:surplus)
+}
+
+test "the bounds for a small station's first hours are the least there are" (seed: u32) {
+  set_time_limit(120s)
+  station = with_notices(odd_station(seed, 1 + seed % 3, 6), seed % 7, seed)
+  end = 1 + seed % 5
+  expect excerpt_of(station, end).bounds == least_before(station, end)
+}
+
+test "the bounds for the first hours are true after any amount of work" (seed: u32, work: u16) {
+  set_time_limit(120s)
+  (station, end) = (odd_station(seed, 2, 5), 1 + seed % 4)
+  bounds = excerpt_of(station, end, work).bounds
+  for at, least in least_before(station, end) { expect 0 <= bounds[at] <= least }
+}
+
+test "an excerpt of every hour has the whole plan's bounds, with no more search" {
+  station = Station { fleet: [nimble()], demand: [150, 50] }
+  whole = Finding { ..search.best_plan(station, ample), bounds: [7, 0, 9, 11] }
+  expect Excerpt.of(whole, 2, ample).bounds == [7, 0, 9]
+}
