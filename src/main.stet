@@ -4,6 +4,7 @@
 import cli
 import io
 import system
+import ./excerpts { Excerpt }
 import ./input
 import ./notices { Notices }
 import ./outlooks
@@ -66,13 +67,14 @@ fn run(options: Options) -> Outcome {
 
   if options.notices is some(file) { add_notices(edit station, file, forecast.labels) }
 
-  finding = search.best_plan(station, options.effort * work_per_effort)
-  text = sheet.render(finding, forecast.labels, lists_notices: options.notices is not none)
+  work = options.effort * work_per_effort
+  excerpt = Excerpt.of(search.best_plan(station, work), station.demand.size, work)
+  text = sheet.render(excerpt, forecast.labels, lists_notices: options.notices is not none)
   io.write_stdout(text) catch e {
     fail Failure { outcome: :lost_output, message: "the sheet is incomplete: {e.text()}" }
   }
 
-  if finding.plan.amount(:shortfall) == 0 { :covered } else { :not_covered }
+  if excerpt.amount(:shortfall) == 0 { :covered } else { :not_covered }
 }
 
 fn main() -> u8 {

@@ -1,21 +1,21 @@
 // The sheet for the next shift.
 import unicode
+import ./excerpts { Excerpt }
 import ./hours { Hour }
 import ./input { Money }
 import ./notices { Kind, Limit }
-import ./plans { Action, Aim, Plan, Station }
-import ./search { Finding }
+import ./plans { Action, Aim, Cost, Plan, Station }
 import ./units { Activity, Unit }
 
-// `labels` has the name of each hour.
-pub fn render(finding: Finding, labels: [Text], lists_notices: Bool = false) -> Text {
-  require labels.size == finding.plan.station.demand.size
+// `labels` has the name of each hour of the whole forecast.
+pub fn render(excerpt: Excerpt, labels: [Text], lists_notices: Bool = false) -> Text {
+  require labels.size == excerpt.whole.plan.station.demand.size
 
-  plan = finding.plan
-  all_hours = plan.hours_before(labels.size)
+  (plan, end) = (excerpt.whole.plan, excerpt.end)
+  shown = plan.hours_before(end)
   var sections: List<Text> = [
-    "Hourly sheet, in MW\n" + hourly_table(plan, labels),
-    section("Orders", order_rows(plan, labels)),
+    "Hourly sheet, in MW\n" + hourly_table(plan, shown, labels),
+    section("Orders", order_rows(plan, end, labels)),
   ]
 
   if lists_notices {
@@ -23,11 +23,11 @@ pub fn render(finding: Finding, labels: [Text], lists_notices: Bool = false) -> 
   }
 
   sections += [
-    section("Hours that aren't covered", hour_notes(all_hours, labels, shortfall_note)),
-    section("Hours with a surplus", hour_notes(all_hours, labels, surplus_note)),
-    section("Hours that aren't secure", hour_notes(all_hours, labels, security_note)),
-    cost_table(plan),
-    verdicts(finding),
+    section("Hours that aren't covered", hour_notes(shown, labels, shortfall_note)),
+    section("Hours with a surplus", hour_notes(shown, labels, surplus_note)),
+    section("Hours that aren't secure", hour_notes(shown, labels, security_note)),
+    cost_table(plan.cost_before(end)),
+    verdicts(excerpt),
   ]
 
   sections.join("\n")
@@ -37,14 +37,14 @@ fn section(title: Str, rows: [List<Text>]) -> Text {
   if rows.is_empty() { "{title}: none\n" } else { "{title}\n" + unicode.format_table(rows, []) }
 }
 
-fn hourly_table(plan: Plan, labels: [Text]) -> Text {
+fn hourly_table(plan: Plan, shown: [Hour], labels: [Text]) -> Text {
   var header: List<Text> = ["Hour", "Demand"]
   header.append(plan.station.fleet.map(unit => unit.name))
   header.append(["Output", "Short", "Surplus", "Secure"])
 
   var alignments = List.filled(header.size, unicode.Align.right), rows: List<List<Text>> = [header]
   alignments[0] = :left
-  for at, hour in plan.hours_before(labels.size) {
+  for at, hour in shown {
     balance = hour.balance
     var row: List<Text> = [labels[at], "{balance.demand}"]
     for unit, activity in plan.activities(at) {
@@ -67,10 +67,10 @@ fn activity_text(activity: Activity, limit: Limit) -> Text {
   }
 }
 
-fn order_rows(plan: Plan, labels: [Text]) -> List<List<Text>> {
-  var by_hour = List.filled(labels.size, List<List<Text>>())
+fn order_rows(plan: Plan, end: Size, labels: [Text]) -> List<List<Text>> {
+  var by_hour = List.filled(end, List<List<Text>>())
   for at, unit in plan.station.fleet {
-    for order in plan.orders_before(at, labels.size) {
+    for order in plan.orders_before(at, end) {
       by_hour[order.hour].push([labels[order.hour], unit.name, action_text(unit, order.action)])
     }
   }
@@ -103,9 +103,9 @@ fn kind_text(kind: Kind) -> Text {
   }
 }
 
-fn hour_notes(all_hours: [Hour], labels: [Text], note: fn(Hour) -> Text?) -> List<List<Text>> {
+fn hour_notes(shown: [Hour], labels: [Text], note: fn(Hour) -> Text?) -> List<List<Text>> {
   var rows = List<List<Text>>()
-  for at, hour in all_hours {
+  for at, hour in shown {
     if note(hour) is some(text) { rows.push([labels[at], text]) }
   }
 
@@ -126,8 +126,7 @@ fn security_note(hour: Hour) -> Text? {
   "a trip could lose {hour.trip.lost} MW, and the other units can add {hour.trip.cover}"
 }
 
-fn cost_table(plan: Plan) -> Text {
-  cost = plan.cost_before(plan.station.demand.size)
+fn cost_table(cost: Cost) -> Text {
   rows: List<List<Text>> = [
     ["Fuel for output", money(cost.energy)],
     ["Hours of running", money(cost.running)],
@@ -155,29 +154,39 @@ table proviso(aim: Aim) -> Str {
 }
 
 // Says how much better a plan could be, on each aim that isn't fully met.
-fn verdicts(finding: Finding) -> Text {
+fn verdicts(excerpt: Excerpt) -> Text {
   var text = ""
-  for aim in Aim.all {
-    if finding.plan.amount(aim) > 0 { text.add(verdict(finding, aim) + "\n") }
+  for aim in excerpts.megawatt_aims {
+    if excerpt.amount(aim) > 0 { text.add(megawatt_verdict(excerpt, aim) + "\n") }
   }
 
+  if excerpt.whole.plan.amount(:cost) > 0 { text.add(cost_verdict(excerpt) + "\n") }
   text
 }
 
-fn verdict(finding: Finding, aim: Aim) -> Text {
-  amount = finding.plan.amount(aim)
-  subject = "The {noun(aim)} of {amount_text(aim, amount)}"
-  if not finding.is_settled(aim) {
-    bound = amount_text(aim, finding.bounds[Int(aim)])
-    return "{subject} might be cut, but not below {bound}{proviso(aim)}."
-      + " A higher --effort searches longer."
+fn megawatt_verdict(excerpt: Excerpt, aim: Aim) -> Text {
+  subject = "The {noun(aim)} of {amount_text(aim, excerpt.amount(aim))}"
+  if excerpt.is_settled(aim) { return "{subject} is unavoidable{proviso(aim)}." }
+  advice = if excerpt.whole.is_settled(aim) { only_moved } else { search_longer }
+  "{subject} {might_be_cut(aim, excerpt.bounds[Int(aim)])} {advice}"
+}
+
+fn cost_verdict(excerpt: Excerpt) -> Text {
+  (whole, hour_count) = (excerpt.whole, excerpt.whole.plan.station.demand.size)
+  subject = "The {noun(:cost)} of {money(whole.plan.amount(:cost))}"
+    + if excerpt.end < hour_count { " for all {hour_count} hours" } else { "" }
+  if whole.is_settled(:cost) {
+    return "{subject} is within 0.01% of the least possible{proviso(:cost)}."
   }
 
-  if aim is :cost {
-    return "{subject} is within 0.01% of the least possible{proviso(aim)}."
-  }
+  "{subject} {might_be_cut(:cost, whole.bounds[Int(Aim.cost)])} {search_longer}"
+}
 
-  "{subject} is unavoidable{proviso(aim)}."
+const search_longer = "A higher --effort searches longer."
+const only_moved = "Any cut would add as much or more to the later hours."
+
+fn might_be_cut(aim: Aim, bound: Int) -> Text {
+  "might be cut, but not below {amount_text(aim, bound)}{proviso(aim)}."
 }
 
 fn amount_text(aim: Aim, amount: Int) -> Text {

@@ -1,13 +1,20 @@
 import ./notices { Notice, Notices }
 import ./samples { nimble, notice, schedule }
+import ./search { Finding }
 import ./units { Start }
 
-test "the sheet shows each hour, the orders, the trouble and the cost" {
+fn troubled_day(bounds: List<Int>) -> Finding {
   coal = Unit { ..nimble(), name: "Coal", running_cost: 150, state: :running(1, 50) }
   gas = Unit { ..nimble(), name: "Gas", cold_start: Start { cost: 9900, warm_up: 1 } }
   station = Station { fleet: [coal, gas], demand: [50, 60, 70, 10] }
   plan = Plan.of(station, [schedule("50 40 40 -"), schedule("w 20 20 15")]) else panic("allowed")
-  expect render(Finding { plan, bounds: [10, 5, 60, 195_340] }, ["1", "2", "3", "4"]) == """
+  Finding { plan, bounds }
+}
+
+const numbers: List<Text> = ["1", "2", "3", "4"]
+
+test "the sheet shows each hour, the orders, the trouble and the cost" {
+  expect render(Excerpt.of(troubled_day([10, 5, 60, 195_340]), 4, 0), numbers) == """
     Hourly sheet, in MW
     Hour  Demand  Coal   Gas  Output  Short  Surplus  Secure
     1         50    50  warm      50      0        0      NO
@@ -43,6 +50,45 @@ test "the sheet shows each hour, the orders, the trouble and the cost" {
     """
 }
 
+test "a sheet that ends early has only those hours, but for its line on the whole cost" {
+  excerpt = Excerpt { whole: troubled_day([10, 5, 60, 195_340]), end: 1, bounds: [0, 0, 50] }
+  expect render(excerpt, ["23:00", "00:00+1", "01:00+1", "02:00+1"]) == """
+    Hourly sheet, in MW
+    Hour   Demand  Coal   Gas  Output  Short  Surplus  Secure
+    23:00      50    50  warm      50      0        0      NO
+
+    Orders
+    23:00  Gas  cold start, on in 1 h
+
+    Hours that aren't covered: none
+
+    Hours with a surplus: none
+
+    Hours that aren't secure
+    23:00  a trip could lose 50 MW, and the other units can add 0
+
+    Fuel for output   500.00
+    Hours of running    1.50
+    Starts             99.00
+    Total cost        600.50
+
+    The missing reserve of 50 MWh is unavoidable without more shortfall or surplus.
+    The cost of 1,953.50 for all 4 hours is within 0.01% of the least possible without more shortfall, surplus or missing reserve.
+
+    """
+}
+
+test "an amount that isn't settled for the hours shown has the bound for those hours" {
+  excerpt = Excerpt { whole: troubled_day([10, 5, 60, 190_000]), end: 3, bounds: [4, 0, 45] }
+  expect render(excerpt, numbers).ends_with("""
+
+    The shortfall of 10 MWh might be cut, but not below 4 MWh. Any cut would add as much or more to the later hours.
+    The missing reserve of 50 MWh might be cut, but not below 45 MWh without more shortfall or surplus. A higher --effort searches longer.
+    The cost of 1,953.50 for all 4 hours might be cut, but not below 1,900.00 without more shortfall, surplus or missing reserve. A higher --effort searches longer.
+
+    """)
+}
+
 test "the sheet shows the hours out, and lists the notices after the orders" {
   list = [
     Notice { ..notice(:out, 1, 2), unit: 1 },
@@ -54,8 +100,8 @@ test "the sheet shows the hours out, and lists the notices after the orders" {
   fleet = [Unit { ..nimble(), name: "Gas" }, Unit { ..nimble(), name: "Coal1" }]
   station = Station { fleet, demand: [0, 0, 0], notices: Notices.of(list) }
   plan = Plan.of(station, [schedule("0 0 0"), schedule("- - -")]) else panic("allowed")
-  finding = Finding { plan, bounds: [0, 0, 0, 0] }
-  expect render(finding, ["23:00", "00:00+1", "01:00+1"], lists_notices: true).starts_with("""
+  excerpt = Excerpt.of(Finding { plan, bounds: [0, 0, 0, 0] }, 3, 0)
+  expect render(excerpt, ["23:00", "00:00+1", "01:00+1"], lists_notices: true).starts_with("""
     Hourly sheet, in MW
     Hour     Demand  Gas  Coal1  Output  Short  Surplus  Secure
     23:00         0    0      -       0      0        0     yes

@@ -1,5 +1,7 @@
 // Compares the sheet's closing lines with other plans, and with the known best for hundreds of
 // megawatts over a whole day.
+import ./excerpts { Excerpt }
+import ./exhaustive { Cut }
 import ./known_best
 import ./plans { Aim, Plan, Station }
 import ./samples { day_station, odd_station, random_plan, with_notices }
@@ -36,9 +38,11 @@ fn expect_true(verdict: Verdict, amount: Int, least: Int) {
   }
 }
 
-fn sheet_of(finding: Finding) -> Text {
-  sheet.render(finding, finding.plan.station.demand.map(_ => ""))
+fn sheet_until(finding: Finding, end: Size, work: Int) -> Text {
+  sheet.render(Excerpt.of(finding, end, work), finding.plan.station.demand.map(_ => ""))
 }
+
+fn sheet_of(finding: Finding) -> Text { sheet_until(finding, finding.plan.station.demand.size, 0) }
 
 fn expect_true_verdicts(finding: Finding, best: [Int]) {
   text = sheet_of(finding)
@@ -123,13 +127,30 @@ test "the verdicts are true of the plans that keep the notices" (seed: u32, effo
   expect_true_verdicts(finding, known_best.best_score(station))
 }
 
+test "the verdicts on a day's first hours are true of those hours" (seed: u32, effort: u8) {
+  set_time_limit(300s)
+  station = with_notices(day_station(seed, 1, 2), seed % 4, seed)
+  (end, work) = (1 + seed % 23, Int(effort) * 200_000)
+  finding = search.best_plan(station, work)
+  text = sheet_until(finding, end, work)
+  for aim in excerpts.megawatt_aims {
+    least = known_best.best_score(station, Cut { aim, end })[Int(aim)]
+    expect_true(read_verdict(text, aim), finding.plan.amount_before(aim, end), least)
+  }
+}
+
+// The aims that a line says there's to be no more of.
+fn held_by(line: Str) -> List<Aim> {
+  conditions = line.cut_text(" without more ").1 else ""
+  Aim.all.filter(other => conditions.contains(in_words(other)))
+}
+
 // `rivals` has the scores of other plans for the same station.
 fn expect_true_as_worded(finding: Finding, rivals: [List<Int>]) {
   (text, score) = (sheet_of(finding), finding.plan.score())
   for aim in Aim.all {
     line = line_about(text, aim) else continue
-    conditions = line.cut_text(" without more ").1 else ""
-    held = Aim.all.filter(other => conditions.contains(in_words(other)))
+    held = held_by(line)
     for rival in rivals {
       if held.any(other => rival[Int(other)] > score[Int(other)]) { continue }
       expect_true(read_verdict(text, aim), score[Int(aim)], rival[Int(aim)])
@@ -142,6 +163,25 @@ test "a verdict is true of any plan that meets its own conditions" (seed: u32, w
   station = odd_station(seed, 2, 3)
   rivals = List.filled_by(100, at => random_plan(station, at).score())
   expect_true_as_worded(search.best_plan(station, work), rivals)
+}
+
+// Any plan is a rival here, however much it has of the same aim in the later hours.
+test "a verdict on the first hours is true of any plan that meets its conditions" (seed: u32) {
+  set_time_limit(120s)
+  (station, end) = (odd_station(seed, 2, 4), 1 + seed % 3)
+  finding = search.best_plan(station, 1_000_000_000)
+  (plan, text) = (finding.plan, sheet_until(finding, end, 1_000_000_000))
+  for rival in List.filled_by(100, at => random_plan(station, at)) {
+    for aim in excerpts.megawatt_aims {
+      line = line_about(text, aim) else continue
+      if held_by(line).any(other => rival.amount(other) > plan.amount(other)) { continue }
+      (amount, least) = (plan.amount_before(aim, end), rival.amount_before(aim, end))
+      expect_true(read_verdict(text, aim), amount, least)
+      if line.ends_with("as much or more to the later hours.") {
+        expect rival.amount(aim) >= plan.amount(aim)
+      }
+    }
+  }
 }
 
 // No best is known for so many slow units. But the order of the units changes the search's path.
