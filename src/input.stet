@@ -205,7 +205,13 @@ fn label_key(label: Str) -> (u64?, Text?) {
   (digits.to_u64(), rest)
 }
 
-// `labels` has the name of each hour on the sheet.
+// The position of the hour that has this label, which is written as in a notice.
+pub fn Forecast.find_hour(self, label: Str) -> Size? {
+  key = label_key(label)
+  @labels.find_where(other => label_key(other) == key)
+}
+
+// `labels` has the name of each hour of the forecast.
 pub fn read_notices(text: Str, fleet: [Unit], labels: [Text]) -> List<Notice> {
   require labels.size > 0
 

@@ -138,6 +138,16 @@ test "an hour's leading zero is optional" {
     == [Notice { unit: 0, kind: :out, first: 0, last: 1 }]
 }
 
+test "an hour of the forecast is found by its label, as a notice writes it" {
+  by_clock = Forecast { labels: night, demand: [0, 0, 0] }
+  expect by_clock.find_hour("23:00") == 0 and by_clock.find_hour(each("01:00+1", "1:00+1")) == 2
+  expect by_clock.find_hour(each("", "00:00", "24:00", "02:00+1", "23", "+23:00", "x")) is none
+
+  by_number = Forecast { labels: ["0", "1", "2"], demand: [0, 0, 0] }
+  expect by_number.find_hour("00") == 0 and by_number.find_hour("2") == 2
+  expect by_number.find_hour(each("", "3", "-0", "1:00", "99999999999999999999")) is none
+}
+
 fn notices_problem(text: Str) -> Text {
   _ = notices_in(text) catch e { return e.message }
   "accepted"

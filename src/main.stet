@@ -1,4 +1,4 @@
-// generators UNITS FORECAST [--notices FILE]
+// generators UNITS FORECAST [--notices FILE] [--until HOUR]
 //
 // Reads the files, finds a plan and prints its sheet. No other module uses a port.
 import cli
@@ -14,9 +14,11 @@ import ./sheet
 
 // Decides which generating units run each hour, and prints the sheet for the next shift.
 data Options {
-  units: cli.File,      // a CSV file with a row for each unit
-  forecast: cli.File,   // a CSV file with a row for each hour
-  notices: cli.File?,   // a CSV file with a row for each outage, derate or must-run notice
+  units: cli.File,     // a CSV file with a row for each unit
+  forecast: cli.File,  // a CSV file with a row for each hour
+  notices: cli.File?,  // a CSV file with a row for each outage, derate or must-run notice
+  // the last hour to show, as in 23:00 or 6:00+1; the whole forecast is still planned
+  until: Text?,
   effort: Effort = 10,  // how long to search, roughly in seconds for each aim that's hard to settle
 }
 
@@ -26,7 +28,7 @@ type Effort = Int where 1 <= it <= 1_000_000
 const work_per_effort = 1_000_000_000
 
 Options is cli.Cli {
-  units as "UNITS", forecast as "FORECAST", notices as "--notices FILE"
+  units as "UNITS", forecast as "FORECAST", notices as "--notices FILE", until as "--until HOUR"
 }
 
 table Outcome | exit_code: u8 {
@@ -57,9 +59,23 @@ fn add_notices(edit station: Station, file: cli.File, labels: [Text]) {
   fail Failure { outcome: :bad_input, message: "{file.text()}: {problem}" }
 }
 
+// How many of the forecast's hours the sheet shows.
+fn hours_shown(forecast: input.Forecast, until: Text?) -> Size {
+  labels = forecast.labels
+  label = until else return labels.size
+  last = forecast.find_hour(label) else {
+    range = "{labels[0]} to {labels[labels.size - 1]}"
+    message = "--until has to be one of the forecast's hours, {range}"
+    fail Failure { outcome: :bad_input, message }
+  }
+
+  last + 1
+}
+
 fn run(options: Options) -> Outcome {
   fleet = load(options.units, input.read_fleet)
   forecast = load(options.forecast, input.read_forecast)
+  end = hours_shown(forecast, options.until)
   var station = Station { fleet, demand: forecast.demand }
   if not station.can_be_priced() {
     fail Failure { outcome: :bad_input, message: "the costs are too large to add up" }
@@ -68,7 +84,7 @@ fn run(options: Options) -> Outcome {
   if options.notices is some(file) { add_notices(edit station, file, forecast.labels) }
 
   work = options.effort * work_per_effort
-  excerpt = Excerpt.of(search.best_plan(station, work), station.demand.size, work)
+  excerpt = Excerpt.of(search.best_plan(station, work), end, work)
   text = sheet.render(excerpt, forecast.labels, lists_notices: options.notices is not none)
   io.write_stdout(text) catch e {
     fail Failure { outcome: :lost_output, message: "the sheet is incomplete: {e.text()}" }

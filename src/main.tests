@@ -77,10 +77,16 @@ test "the dearest input that's accepted is priced to the cent" with scenarios {
   })
 }
 
-fn with_notices(units: Str, forecast: Str, rows: Str, scene: fn()) {
+fn with_forecast(units: Str, forecast: Str, scene: fn()) {
   scenarios.run(main, autostart: false, () => {
     write_file("units", header + units)
     write_file("forecast", "hour,demand_mw\n" + forecast)
+    scene()
+  })
+}
+
+fn with_notices(units: Str, forecast: Str, rows: Str, scene: fn()) {
+  with_forecast(units, forecast, () => {
     write_file("notices", "unit,kind,from,to,mw\n" + rows)
     scene()
   })
@@ -377,5 +383,281 @@ test "an hour after midnight needs its day" with scenarios {
   with_notices(units, forecast, "A,max,22:00,23:00,20\nB,out,00:00,01:00,\n", () => {
     expect run_command(noticed)
       == refusal("notices: line 3: from has to be one of the sheet's hours, 22:00 to 01:00+1")
+  })
+}
+
+const evening_units = "Coal,5,30,30,1,1,20,10,300,1,600,2,4,on,20,15\n"
+  + "Gas,2,30,30,1,1,40,10,20,0,20,0,0,on,5,2\n"
+  + "Oil,2,15,15,1,1,60,15,500,0,500,0,0,on,5,2\n"
+
+const evening = "21:00,40\n22:00,28\n23:00,25\n00:00,24\n01:00,26\n02:00,42\n"
+
+test "--until ends the sheet and its total, and the evening still allows for the morning"
+    with scenarios {
+  with_forecast(evening_units, evening, () => {
+    stdout = """
+      Hourly sheet, in MW
+      Hour   Demand  Coal  Gas  Oil  Output  Short  Surplus  Secure
+      21:00      40    30    8    2      40      0        0     yes
+      22:00      28    24    2    2      28      0        0     yes
+      23:00      25    21    2    2      25      0        0     yes
+
+      Orders: none
+
+      Hours that aren't covered: none
+
+      Hours with a surplus: none
+
+      Hours that aren't secure: none
+
+      Fuel for output   2,340.00
+      Hours of running    105.00
+      Starts                0.00
+      Total cost        2,445.00
+
+      The cost of 4,910.00 for all 6 hours is within 0.01% of the least possible without more shortfall, surplus or missing reserve.
+
+      """
+    expect run_command("units forecast --until 23:00") == CommandResult { exit_code: 0, stdout }
+  })
+}
+
+test "a start that's ordered in the hours shown is charged, though its power comes later"
+    with scenarios {
+  units = "Coal,10,30,15,3,2,20,40,200,2,400,3,6,off,3,0\n"
+    + "Gas,2,25,25,1,1,50,10,30,0,30,0,0,on,5,20\n"
+  forecast = "22:00,20\n23:00,20\n00:00,22\n01:00,35\n02:00,45\n03:00,48\n"
+  with_forecast(units, forecast, () => {
+    stdout = """
+      Hourly sheet, in MW
+      Hour   Demand  Coal  Gas  Output  Short  Surplus  Secure
+      22:00      20  warm   20      20      0        0      NO
+      23:00      20  warm   20      20      0        0      NO
+
+      Orders
+      22:00  Coal  hot start, on in 2 h
+
+      Hours that aren't covered: none
+
+      Hours with a surplus: none
+
+      Hours that aren't secure
+      22:00  a trip could lose 20 MW, and the other units can add 0
+      23:00  a trip could lose 20 MW, and the other units can add 0
+
+      Fuel for output   2,000.00
+      Hours of running     20.00
+      Starts              200.00
+      Total cost        2,220.00
+
+      The missing reserve of 40 MWh is unavoidable without more shortfall or surplus.
+      The cost of 6,770.00 for all 6 hours is within 0.01% of the least possible without more shortfall, surplus or missing reserve.
+
+      """
+    expect run_command("units forecast --until 23:00") == CommandResult { exit_code: 0, stdout }
+  })
+}
+
+test "a shortfall after the last hour shown has no line, and exits with 0" with scenarios {
+  units = "A,2,20,20,1,1,20,10,50,0,50,0,0,on,5,12\n" + "B,2,18,18,1,1,30,10,50,0,50,0,0,on,5,2\n"
+  forecast = "1,15\n2,18\n3,16\n4,47\n5,14\n"
+  with_forecast(units, forecast, () => {
+    stdout = """
+      Hourly sheet, in MW
+      Hour  Demand   A  B  Output  Short  Surplus  Secure
+      1         15  13  2      15      0        0     yes
+      2         18  16  2      18      0        0     yes
+      3         16  14  2      16      0        0     yes
+
+      Orders: none
+
+      Hours that aren't covered: none
+
+      Hours with a surplus: none
+
+      Hours that aren't secure: none
+
+      Fuel for output   1,040.00
+      Hours of running     60.00
+      Starts                0.00
+      Total cost        1,100.00
+
+      The cost of 2,380.00 for all 5 hours is within 0.01% of the least possible without more shortfall, surplus or missing reserve.
+
+      """
+    expect run_command("units forecast --until 3") == CommandResult { exit_code: 0, stdout }
+  })
+}
+
+test "a shortfall in the hours shown has its own amount, and exits with 1" with scenarios {
+  units = "A,2,20,20,1,1,20,10,50,0,50,0,0,on,5,12\n" + "B,2,16,16,1,1,30,10,50,0,50,0,0,on,5,2\n"
+  forecast = "23:00,15\n00:00,41\n01:00,14\n02:00,45\n03:00,12\n"
+  with_forecast(units, forecast, () => {
+    stdout = """
+      Hourly sheet, in MW
+      Hour     Demand   A   B  Output  Short  Surplus  Secure
+      23:00        15  13   2      15      0        0     yes
+      00:00+1      41  20  16      36      5        0      NO
+      01:00+1      14  12   2      14      0        0     yes
+
+      Orders: none
+
+      Hours that aren't covered
+      00:00+1  5 MW short
+
+      Hours with a surplus: none
+
+      Hours that aren't secure
+      00:00+1  a trip could lose 20 MW, and the other units can add 0
+
+      Fuel for output   1,500.00
+      Hours of running     60.00
+      Starts                0.00
+      Total cost        1,560.00
+
+      The shortfall of 5 MWh is unavoidable.
+      The missing reserve of 20 MWh is unavoidable without more shortfall or surplus.
+      The cost of 2,740.00 for all 5 hours is within 0.01% of the least possible without more shortfall, surplus or missing reserve.
+
+      """
+    expect run_command("units forecast --until 1:00+1") == CommandResult { exit_code: 1, stdout }
+  })
+}
+
+test "notices after the last hour shown are kept and listed" with scenarios {
+  units = "Coal,10,40,10,3,1,20,50,200,1,500,2,3,on,20,30\n"
+    + "Gas,5,40,40,1,1,50,30,100,0,100,0,0,on,5,5\n"
+  forecast = "06:00,28\n07:00,19\n08:00,30\n09:00,25\n10:00,25\n"
+  with_notices(units, forecast, "Coal,out,08:00,10:00,\nGas,max,07:00,09:00,36\n", () => {
+    stdout = """
+      Hourly sheet, in MW
+      Hour   Demand  Coal  Gas  Output  Short  Surplus  Secure
+      06:00      28    20    8      28      0        0     yes
+      07:00      19    10    9      19      0        0     yes
+
+      Orders: none
+
+      Notices
+      Coal  08:00 to 10:00  out
+      Gas   07:00 to 09:00  at most 36 MW
+
+      Hours that aren't covered: none
+
+      Hours with a surplus: none
+
+      Hours that aren't secure: none
+
+      Fuel for output   1,450.00
+      Hours of running    160.00
+      Starts                0.00
+      Total cost        1,610.00
+
+      The cost of 5,700.00 for all 5 hours is within 0.01% of the least possible without more shortfall, surplus or missing reserve.
+
+      """
+    expect run_command("units forecast --notices notices --until 7:00")
+      == CommandResult { exit_code: 0, stdout }
+  })
+}
+
+test "a surplus and a missing reserve have their amounts in the hours shown" with scenarios {
+  units = "Coal,10,40,10,3,1,20,50,200,1,500,2,3,on,20,40\n"
+  forecast = "1,22\n2,14\n3,25\n4,30\n"
+  with_forecast(units, forecast, () => {
+    stdout = """
+      Hourly sheet, in MW
+      Hour  Demand  Coal  Output  Short  Surplus  Secure
+      1         22    30      22      0        8      NO
+
+      Orders: none
+
+      Hours that aren't covered: none
+
+      Hours with a surplus
+      1  8 MW over demand
+
+      Hours that aren't secure
+      1  a trip could lose 30 MW, and the other units can add 0
+
+      Fuel for output   600.00
+      Hours of running   50.00
+      Starts              0.00
+      Total cost        650.00
+
+      The surplus of 8 MWh is unavoidable without more shortfall.
+      The missing reserve of 30 MWh is unavoidable without more shortfall or surplus.
+      The cost of 2,300.00 for all 4 hours is within 0.01% of the least possible without more shortfall, surplus or missing reserve.
+
+      """
+    expect run_command("units forecast --until 1") == CommandResult { exit_code: 0, stdout }
+  })
+}
+
+test "--until the forecast's last hour gives the whole sheet" with scenarios {
+  with_forecast(evening_units, evening, () => {
+    stdout = """
+      Hourly sheet, in MW
+      Hour     Demand  Coal  Gas  Oil  Output  Short  Surplus  Secure
+      21:00        40    30    8    2      40      0        0     yes
+      22:00        28    24    2    2      28      0        0     yes
+      23:00        25    21    2    2      25      0        0     yes
+      00:00+1      24    20    2    2      24      0        0     yes
+      01:00+1      26    22    2    2      26      0        0     yes
+      02:00+1      42    30   10    2      42      0        0     yes
+
+      Orders: none
+
+      Hours that aren't covered: none
+
+      Hours with a surplus: none
+
+      Hours that aren't secure: none
+
+      Fuel for output   4,700.00
+      Hours of running    210.00
+      Starts                0.00
+      Total cost        4,910.00
+
+      The cost of 4,910.00 is within 0.01% of the least possible without more shortfall, surplus or missing reserve.
+
+      """
+    expect run_command("units forecast --until 02:00+1") == CommandResult { exit_code: 0, stdout }
+    expect run_command("units forecast").stdout == stdout
+  })
+}
+
+test "an --until that isn't in the forecast is refused" with scenarios {
+  hour = each("02:00", "20:00", "03:00+1", "24:00", "23", "")
+  with_forecast(evening_units, evening, () => {
+    expect run_command("units forecast --until={hour}")
+      == refusal("--until has to be one of the forecast's hours, 21:00 to 02:00+1")
+  })
+}
+
+test "a shortfall that only saves a larger one later isn't called unavoidable" with scenarios {
+  // Coal could run in hours 1 and 2, but would then have to stay off in hours 4 and 5.
+  units = "Coal,10,30,30,1,3,20,10,50,0,50,0,0,on,5,10\n"
+  with_notices(units, "1,10\n2,10\n3,0\n4,30\n5,30\n", "Coal,out,3,3,\n", () => {
+    expect run_command(noticed).stdout.contains("\nThe shortfall of 20 MWh is unavoidable.\n")
+    result = run_command("{noticed} --until 2")
+    expect result.exit_code == 1
+    expect result.stdout.ends_with("""
+      Total cost        0.00
+
+      The shortfall of 20 MWh might be cut, but not below 0 MWh. Any cut would add as much or more to the later hours.
+      The cost of 1,270.00 for all 5 hours is within 0.01% of the least possible without more shortfall, surplus or missing reserve.
+
+      """)
+  })
+}
+
+test "a surplus that could be put off to a later hour isn't called unavoidable" with scenarios {
+  // A could stop in hour 1, but B would then have to run in hour 2, and give 10 MW too much there.
+  units = "A,10,10,30,1,2,20,10,50,0,50,0,0,on,5,10\nB,20,30,30,1,1,20,10,50,0,50,0,0,on,5,20\n"
+  with_files(units, [20, 10, 10], () => {
+    expect run_command("units forecast --until 1").stdout.contains(
+      "\nThe surplus of 10 MWh might be cut, but not below 0 MWh without more shortfall."
+        + " Any cut would add as much or more to the later hours.\n"
+    )
   })
 }
