@@ -16,6 +16,9 @@ EXAMPLE = Path(__file__).resolve().parent.parent / "example"
 # The forecasts that are written here number their hours from 0, so these hours are also their labels.
 Notice = namedtuple("Notice", "unit kind first last mw")
 
+# A sheet that has only the first `end` hours of the sheet `whole`.
+Cut = namedtuple("Cut", "whole end")
+
 
 def read_rows(path):
     with open(path, newline="") as file:
@@ -41,7 +44,7 @@ def audit_outputs(unit, cells):
     return fuel, running
 
 
-def audit_spells(unit, cells):
+def audit_spells(unit, cells, hour_count):
     """Checks a column's spells of being on, off or warming, and returns its starts' cost and its orders."""
     state = unit["state"]
     length = 0 if state == "ready_in" else unit["hours"]
@@ -56,7 +59,7 @@ def audit_spells(unit, cells):
                 heat = "cold" if length >= unit["cold_after"] else "hot"
                 warm_up = unit[f"{heat}_warm_up"]
                 assert (kind == "on") == (warm_up == 0)
-                assert hour + warm_up < len(cells)
+                assert hour + warm_up < hour_count
                 cost += unit[f"{heat}_cost"]
                 orders.append((hour, f"{heat} start, on " + (f"in {warm_up} h" if warm_up else "at once")))
             else:
@@ -90,10 +93,10 @@ def audit_notices(units, notices, rows):
             assert (row[2 + at] == "out") == any(notice.kind == "out" for notice in applying)
 
 
-def notice_line(notice, rows):
+def notice_line(notice, forecast):
     run = "must run" if notice.mw is None else f"must run at {notice.mw} MW or more"
     words = {"out": "out", "max": f"at most {notice.mw} MW", "run": run}[notice.kind]
-    return [notice.unit, f"{rows[notice.first][0]} to {rows[notice.last][0]}", words]
+    return [notice.unit, f"{forecast[notice.first]['hour']} to {forecast[notice.last]['hour']}", words]
 
 
 def derated(unit, notices, hour):
@@ -137,13 +140,13 @@ def audit_hours(units, forecast, notices, rows, not_covered, with_surplus, not_s
     return sum(int(row[-3]) for row in rows), sum(int(row[-2]) for row in rows), missing_reserve
 
 
-def audit_units(units, rows, orders, costs):
+def audit_units(units, rows, orders, costs, hour_count):
     """Checks each unit's column, the orders and the table of costs, and returns the total."""
     fuel, running, starts, expected_orders = 0, 0, 0, []
     for at, unit in enumerate(units):
         cells = [row[2 + at] for row in rows]
         unit_fuel, unit_running = audit_outputs(unit, cells)
-        unit_starts, unit_orders = audit_spells(unit, cells)
+        unit_starts, unit_orders = audit_spells(unit, cells, hour_count)
         fuel, running, starts = fuel + unit_fuel, running + unit_running, starts + unit_starts
         expected_orders += [(hour, at, words) for hour, words in unit_orders]
     assert orders == [[rows[hour][0], units[at]["name"], words] for hour, at, words in sorted(expected_orders)]
@@ -160,9 +163,10 @@ PROVISOS = {
     "missing reserve": " without more shortfall or surplus",
     "cost": " without more shortfall, surplus or missing reserve",
 }
+SEARCH_LONGER = "A higher --effort searches longer"
 
 
-def audit_verdicts(amounts, lines):
+def audit_verdicts(amounts, lines, may_move):
     """Checks that each amount but 0 has its line. Whether a better plan exists isn't known here."""
     unmet = [(aim, amount) for aim, amount in zip(PROVISOS, amounts) if amount > 0]
     for (aim, amount), line in zip(unmet, lines, strict=True):
@@ -171,10 +175,8 @@ def audit_verdicts(amounts, lines):
         verdict = line.removeprefix(subject)
         settled = "is within 0.01% of the least possible" if aim == "cost" else "is unavoidable"
         if verdict != f"{settled}{PROVISOS[aim]}.":
-            bound = re.fullmatch(
-                rf"might be cut, but not below (\S+)( MWh)?{PROVISOS[aim]}\. A higher --effort searches longer\.",
-                verdict,
-            )
+            advice = "Any cut would add as much or more to the later hours" if aim in may_move else SEARCH_LONGER
+            bound = re.fullmatch(rf"might be cut, but not below (\S+)( MWh)?{PROVISOS[aim]}\. {advice}\.", verdict)
             assert bound and 0 <= Decimal(bound[1].replace(",", "")) < amount
 
 
@@ -187,29 +189,50 @@ def section(lines, title):
     return table(lines[1:])
 
 
-def audit_sheet(units, forecast, notices, sheet):
-    """`notices` is None for a run without that option."""
+def audit_cut(cut, hour_count, rows, orders, verdicts):
+    """Checks a sheet that ends early against the whole one, and returns its lines on megawatt-hours."""
+    whole_hourly, whole_orders, *_, whole_verdicts = [part.splitlines() for part in cut.whole.split("\n\n")]
+    assert rows == table(whole_hourly[2:2 + cut.end])
+    shown = {row[0] for row in rows}
+    assert orders == [order for order in section(whole_orders, "Orders") if order[0] in shown]
+
+    on_megawatts = [line for line in verdicts if not line.startswith("The cost of ")]
+    assert verdicts == on_megawatts + [
+        re.sub(r"^The cost of \S+", rf"\g<0> for all {hour_count} hours", line)
+        for line in whole_verdicts
+        if line.startswith("The cost of ")
+    ]
+    return on_megawatts
+
+
+def audit_sheet(units, forecast, notices, sheet, cut=None):
+    """`notices` is None for a run without that option, and `cut` for a sheet that has every hour."""
     parts = [part.splitlines() for part in sheet.split("\n\n")]
     hourly, orders, *listed, short, surplus, insecure, costs, verdicts = parts
     header, *rows = section(hourly, "Hourly sheet, in MW")
     assert header == ["Hour", "Demand", *(unit["name"] for unit in units), "Output", "Short", "Surplus", "Secure"]
-    expected = [] if notices is None else [[notice_line(notice, rows) for notice in notices]]
+    expected = [] if notices is None else [[notice_line(notice, forecast) for notice in notices]]
     assert [section(lines, "Notices") for lines in listed] == expected
     audit_notices(units, notices, rows)
     megawatts = audit_hours(
         units,
-        forecast,
+        forecast[:cut.end] if cut else forecast,
         notices,
         rows,
         section(short, "Hours that aren't covered"),
         section(surplus, "Hours with a surplus"),
         section(insecure, "Hours that aren't secure"),
     )
-    total = audit_units(units, rows, section(orders, "Orders"), table(costs))
-    audit_verdicts([*megawatts, total], verdicts)
+    orders = section(orders, "Orders")
+    total = audit_units(units, rows, orders, table(costs), len(forecast))
+    if cut:
+        settled = re.findall(r"The (.+) of \S+ MWh is unavoidable", cut.whole)
+        audit_verdicts(megawatts, audit_cut(cut, len(forecast), rows, orders, verdicts), may_move=settled)
+    else:
+        audit_verdicts([*megawatts, total], verdicts, may_move=[])
 
 
-def audit(units_path, forecast_path, *options, notices=None):
+def audit(units_path, forecast_path, *options, notices=None, cut=None):
     if notices is not None:
         with open("notices.csv", "w", newline="") as file:
             csv.writer(file).writerows([["unit", "kind", "from", "to", "mw"], *notices])
@@ -218,7 +241,7 @@ def audit(units_path, forecast_path, *options, notices=None):
         [os.environ["PROGRAM"], units_path, forecast_path, *options], capture_output=True, text=True
     )
     assert run.stderr == "", run.stderr
-    audit_sheet(read_rows(units_path), read_rows(forecast_path), notices, run.stdout)
+    audit_sheet(read_rows(units_path), read_rows(forecast_path), notices, run.stdout, cut)
     assert run.returncode == (0 if "Hours that aren't covered: none" in run.stdout else 1)
     return run.stdout
 
@@ -232,6 +255,14 @@ def audit_inputs(units, demand, notices=None):
         file.write("hour,demand_mw\n")
         file.writelines(f"{hour},{megawatts}\n" for hour, megawatts in enumerate(demand))
     return audit("units.csv", "forecast.csv", "--effort", "1", notices=notices)
+
+
+def audit_until(whole, end, notices=None):
+    """Audits the first `end` hours of `whole`, which is the sheet that audit_inputs last gave."""
+    cut = Cut(whole, end) if end < len(read_rows("forecast.csv")) else None
+    sheet = audit("units.csv", "forecast.csv", "--effort", "1", "--until", str(end - 1), notices=notices, cut=cut)
+    assert cut or sheet == whole
+    return sheet
 
 
 def audit_station(copies, hours, low, high, notices=None):
@@ -304,14 +335,24 @@ def audit_odd_notices(seed):
     return audit_inputs(read_rows("units.csv"), demand, notices_kept_by(sheet, rng, rng.randint(0, 20)))
 
 
-def expect_every_figure_read(units, forecast, notices, sheet):
+def audit_odd_until(seed):
+    """Audits an odd station's first hours, and for every other seed does so under notices."""
+    rng, whole, notices = random.Random(seed), audit_odd_station(seed), None
+    demand = [hour["demand_mw"] for hour in read_rows("forecast.csv")]
+    if seed % 2:
+        notices = notices_kept_by(whole, rng, rng.randint(0, 20))
+        whole = audit_inputs(read_rows("units.csv"), demand[::-1], notices)
+    return audit_until(whole, rng.randint(1, len(demand)), notices)
+
+
+def expect_every_figure_read(units, forecast, notices, sheet, cut=None):
     """Tests the audit itself, which has to notice a change to any one figure of a sheet."""
     for figure in re.finditer(r"\d+", sheet):
         if re.search(r"not below \S*$", sheet[:figure.start()]):
             continue  # Only a known best plan can check that figure.
         changed = sheet[:figure.start()] + str(int(figure[0]) + 1) + sheet[figure.end():]
         try:
-            audit_sheet(units, forecast, notices, changed)
+            audit_sheet(units, forecast, notices, changed, cut)
         except AssertionError:
             continue
         raise AssertionError(f"nothing checks the last figure of ...{sheet[:figure.end()][-60:]!r}")
@@ -339,6 +380,9 @@ assert re.search(r"The shortfall of \S+ MWh is unavoidable", hard_day)
 assert re.search(r"The surplus of \S+ MWh is unavoidable", hard_day)
 assert hard_day == audit_station(copies=1, hours=24, low=0.05, high=1.1)
 expect_every_figure_read(read_rows("units.csv"), read_rows("forecast.csv"), None, hard_day)
+hard_morning = audit_until(hard_day, 12)
+assert re.search(r"The shortfall of \S+ MWh is unavoidable", hard_morning)
+expect_every_figure_read(read_rows("units.csv"), read_rows("forecast.csv"), None, hard_morning, Cut(hard_day, 12))
 
 day_notices = [
     Notice("Coal1_0", "out", 10, 14, None),
@@ -353,7 +397,9 @@ assert "NO" not in audit_station(copies=4, hours=48, low=0.35, high=0.8)
 week = audit_station(copies=17, hours=168, low=0.35, high=0.8)
 assert "aren't covered: none" in week
 week_notices = notices_kept_by(week, random.Random(1), 500)
-assert "aren't covered: none" in audit_station(copies=17, hours=168, low=0.35, high=0.8, notices=week_notices)
+noticed_week = audit_station(copies=17, hours=168, low=0.35, high=0.8, notices=week_notices)
+assert "aren't covered: none" in noticed_week
+audit_until(noticed_week, 150, week_notices)
 
 odd_sheets = "".join(audit_odd_station(seed) for seed in range(300))
 for words in ["hot start, on in", "cold start, on in", "on at once", "stop", "a trip could", "isn't met"]:
@@ -362,3 +408,12 @@ for words in ["hot start, on in", "cold start, on in", "on at once", "stop", "a 
 noticed_sheets = "".join(audit_odd_notices(seed) for seed in range(300, 500))
 for words in ["Notices: none", "  out  ", "at most", "must run\n", "MW or more"]:
     assert words in noticed_sheets, f"no sheet had {words!r} to check"
+
+cut_sheets = "".join(audit_odd_until(seed) for seed in range(500, 700))
+
+# Few odd stations have an amount that could be put off. This unit stops early, to be back for the peak.
+coal = {**read_rows(EXAMPLE / "units.csv")[0], "ramp_mw": 200, "min_off": 3, "hot_warm_up": 0}
+outage = [Notice(coal["name"], "out", 2, 2, None)]
+cut_sheets += audit_until(audit_inputs([coal], [80, 80, 0, 200, 200], outage), 2, outage)
+for words in ["for all", "start, on in", "must run", "is unavoidable", "to the later hours"]:
+    assert words in cut_sheets, f"no sheet had {words!r} to check"
