@@ -71,6 +71,19 @@ pub spec fn orders_before(unit: Unit, schedule: [Activity], end: Size) -> [Order
   earlier + [Order { hour: end - 1, action }]
 }
 
+// Ending the sheet early drops the later orders, and adds, loses or changes no other.
+pub proof fn early_end_keeps_orders(unit: Unit, schedule: [Activity], end: Size, whole: Size) {
+  require end <= whole
+  claim orders_before(unit, schedule, end)
+    == orders_before(unit, schedule, whole).filter(order => order.hour < end)
+}
+
+// Nor does it change how any hour stands.
+pub proof fn early_end_keeps_hours(plan: Plan, end: Size) {
+  require end <= plan.station.demand.size
+  claim plan.hours_before(end) == plan.hours_before(plan.station.demand.size)[..end]
+}
+
 // A shift that gives a start order, and waits for as long as the sheet says, gets power then and no
 // sooner.
 pub proof fn power_comes_when_promised(unit: Unit, schedule: [Activity], hour: Size, heat: Heat) {

@@ -174,7 +174,11 @@ pub fn Plan.amount_before(self, aim: Aim, end: Size) -> Int {
   }
 }
 
-pub fn Plan.amount(self, aim: Aim) -> Int { @amount_before(aim, @station.demand.size) }
+pub fn Plan.amount(self, aim: Aim) -> Int {
+  claim result == @amount_before(aim, @station.demand.size)
+
+  @amount_before(aim, @station.demand.size)
+}
 
 // Of two plans, the one with the lower score is the better.
 pub fn Plan.score(self) -> List<Int> { Aim.all.map(aim => @amount(aim)) }
