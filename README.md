@@ -26,7 +26,7 @@ Part of what that prints:
     The cost of 386,340.00 is within 0.01% of the least possible without more shortfall, surplus or missing reserve.
 
 `Output` is the power that goes to meet demand, so the units' columns add up to `Output` plus
-`Surplus`. The exit code is 0 if demand is met in every hour, 1 if it isn't, 2 for bad input, and 3 if
+`Surplus`. The exit code is 0 if demand is met in every hour shown, 1 if it isn't, 2 for bad input, and 3 if
 the sheet couldn't be written.
 
 ## The input
@@ -72,6 +72,25 @@ A notice never excuses a unit from its own rules, so the plan brings it down, or
 time. If a unit can't keep its notices whatever it does, there's no sheet, and the exit code is 2. The
 message names the first such unit, and the first hour by which it must have broken one.
 
+## Ending the sheet early
+`--until HOUR` plans the whole forecast as usual, but ends the sheet with that hour. So the next morning can
+shape the evening's stops, and stay off the sheet. Write the hour as in a notice, such as `23:00`, `6:00+1`
+or `24`. One that isn't in the forecast is refused, and the forecast's last gives the usual sheet.
+
+The table, the orders, the lists of hours and the cost table have only the hours shown. A start that's
+ordered in them is charged in full, even if its power comes later. Every notice is still listed.
+
+The last line is about the whole plan's cost, as in `The cost of 4,910.00 for all 6 hours is within ...`.
+The lines before it are about the hours shown, though their "without more ..." is about the whole forecast.
+The plan may accept a shortfall, a surplus or missing reserve in those hours to have less later, and then
+it isn't called unavoidable:
+
+    The shortfall of 20 MWh might be cut, but not below 0 MWh. Any cut would add as much or more to the later hours.
+
+To tell which it is, each of those three that isn't 0 gets a search of its own, of up to `--effort` seconds.
+That never changes the plan. At the default effort, it added under a second to six of eight hard forecasts
+for 6 to 24 units, and 3 and 12 seconds to the others.
+
 ## How it decides
 Notices come before every aim, even if that means a shortfall or a surplus, and the sheet's last lines
 speak only of the plans that keep them. Among those, it looks for the least shortfall, then the least
@@ -112,8 +131,10 @@ finishes.
   and no other trip would leave more power lost.
 - A unit's orders are exactly the starts and stops in its schedule, and each start is hot or cold by the
   time that the unit has been off. The first power comes after just that start's warm-up time.
-- The three parts of the cost, and the total, are what those outputs and orders come to, to the cent.
-- The total shortfall, surplus and missing reserve are the sums of each hour's.
+- A plan's hours and orders up to any hour are just those that the whole plan has for those hours.
+- The three parts of the cost, and the total, are what the outputs and orders up to that hour come to, to
+  the cent.
+- The total shortfall, surplus and missing reserve up to that hour are the sums of each hour's.
 - A megawatt figure counts as settled exactly when it's down to the search's lower bound, and the cost
   exactly when it's within 0.01% of its bound. That the bounds are true is only tested.
 
@@ -130,13 +151,16 @@ stop and print no sheet.
   units of up to 400 MW, of which at most two are held back by their ramp rates. That includes searches
   that are cut short, and prices that nearly tie. No best is known for a larger station, so with eight
   units the verdicts are only set against other plans. With notices, the comparisons are for up to three
-  tiny units over six hours, and for three large ones over a day.
+  tiny units over six hours, and for three large ones over a day. So are those for the hours that
+  `--until` shows.
 - That all impossible notices are refused, that the unit and the hour that are named are the first, and
   that any other notices get a plan. Refusals are compared with trying every schedule of a tiny unit over
   16 hours.
 - Reading the files, and printing the sheet. test/audit.py checks every figure but a "not below" against
   the input files alone, for up to 102 units over a week, and for 500 small stations with odd figures.
   The week and 200 of those are also run with notices.
+- That `--until` finds the right hour, leaves the search alone and prints just those hours. test/audit.py
+  compares the sheet with the whole one, for the week and for 200 more small stations.
 - That the search never stops on an error of its own, and that the sums for an accepted input can't
   overflow.
 - That memory stays in proportion to the input and the effort.
