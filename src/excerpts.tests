@@ -36,11 +36,25 @@ test "the bounds for a small station's first hours are the least there are" (see
   expect excerpt_of(station, end).bounds == least_before(station, end)
 }
 
+fn expect_true_bounds(seed: Int, work: Int) {
+  (station, end) = (odd_station(seed, 2, 5), 1 + seed % 4)
+  excerpt = excerpt_of(station, end, work)
+  (score, best) = (excerpt.whole.plan.score(), exhaustive.best_score(station))
+  for at, least in least_before(station, end) {
+    expect 0 <= excerpt.bounds[at] <= least
+
+    // The later bounds are only about plans that have no more of this aim.
+    if score[at] < best[at] { return }
+  }
+}
+
 test "the bounds for the first hours are true after any amount of work" (seed: u32, work: u16) {
   set_time_limit(120s)
-  (station, end) = (odd_station(seed, 2, 5), 1 + seed % 4)
-  bounds = excerpt_of(station, end, work).bounds
-  for at, least in least_before(station, end) { expect 0 <= bounds[at] <= least }
+  expect_true_bounds(seed, work)
+}
+
+test "the bounds are true of a rough plan that has less surplus than the best one" {
+  expect_true_bounds(9957, 0)
 }
 
 test "an excerpt of every hour has the whole plan's bounds, with no more search" {

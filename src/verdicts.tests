@@ -134,8 +134,11 @@ test "the verdicts on a day's first hours are true of those hours" (seed: u32, e
   finding = search.best_plan(station, work)
   text = sheet_until(finding, end, work)
   for aim in excerpts.megawatt_aims {
-    least = known_best.best_score(station, Cut { aim, end })[Int(aim)]
-    expect_true(read_verdict(text, aim), finding.plan.amount_before(aim, end), least)
+    best = known_best.best_score(station, Cut { aim, end })
+
+    // A verdict is only about plans that have no more of the earlier aims.
+    if Aim.all[..Int(aim)].any(other => best[Int(other)] > finding.plan.amount(other)) { return }
+    expect_true(read_verdict(text, aim), finding.plan.amount_before(aim, end), best[Int(aim)])
   }
 }
 
