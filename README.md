@@ -115,50 +115,52 @@ that to 5,095. So read the sheet's last lines. Memory grows with the units times
 
 ## What's proved, and what's tested
 The proofs begin with the units, the demand and the notices as they were read, and end with the figures
-that are handed to the sheet. They don't cover reading the files or printing, or say that a run always
-finishes.
+that are handed to the sheet. They don't cover reading the command line or the files, printing, or the exit
+code. Nor do they say that a run always finishes.
 
 **Proved:**
-- The plan is for the units, the demand and the notices that the search was given.
+- The plan is for the units, the demand and the notices that were read.
 - Each hour, output plus shortfall equals demand, and the units give exactly the output plus the
   surplus. Neither shortfall nor surplus is negative, and no hour has both.
 - An hour is secure exactly when demand is met and, whichever unit trips, the other running units could
-  make up its output within their ramp rates, their maximums and any `max` notices for that hour. Giving
-  that much would break none of that hour's notices.
-- Notices are called impossible only if every schedule that keeps the named unit's own rules breaks one
-  of them by the named hour.
-- If a trip couldn't be made good, its two figures are one unit's output and what the others could add,
-  and no other trip would leave more power lost.
+  make up its output within an hour. Each is held to its ramp rate, its maximum and that hour's notices.
+  Only that hour is looked at, so a unit counts in full even if it's about to stop or go out, or the plan
+  needs its ramp for rising demand.
+- Where the sheet says what a trip could lose and what the other units can add, both figures are right for
+  one unit, and no other unit's trip would leave more power lost.
+- Notices are called impossible only if the named unit can't keep both them and its own rules up to the
+  named hour.
 - A unit's orders are exactly the starts and stops in its schedule, and each start is hot or cold by the
   time that the unit has been off. The first power comes after just that start's warm-up time.
-- A plan's hours and orders up to any hour are just those that the whole plan has for those hours.
-- The three parts of the cost, and the total, are what the outputs and orders up to that hour come to, to
-  the cent.
-- The total shortfall, surplus and missing reserve up to that hour are the sums of each hour's.
-- A megawatt figure counts as settled exactly when it's down to the search's lower bound, and the cost
-  exactly when it's within 0.01% of its bound. That the bounds are true is only tested.
+- Ending a plan early changes none of the hours or orders that are left.
+- The three parts of the cost, and the total, are what the outputs and orders in the hours shown come to,
+  to the cent.
+- The total shortfall, surplus and missing reserve are the sums over the hours shown.
+- An amount counts as "unavoidable" exactly when it's down to what the search says no plan can go below,
+  and the cost as "within 0.01%" exactly when it's that close. That the search is right is only tested.
 
 **Checked on every run,** by a check that's proved to refuse just the schedules that break a rule: each
 unit keeps its output range, ramp rate, minimum times on and off, and warm-up time, counting from its
-present state, and keeps each of its notices. No start is called off, held, or ordered too late to give
-power within the forecast. If the search ever proposed a plan that broke one of these, the program would
-stop and print no sheet.
+present state, and keeps each of its notices. A unit may start or stop at its minimum output even if that's
+more than its ramp rate. No start is called off, held, or ordered too late to give power within the
+forecast. If the search ever proposed a plan that broke one of these, the program would stop and print no
+sheet.
 
 **Only tested:**
-- That the search finds the best plan, and that "unavoidable", "not below" and "within 0.01%" are true.
-  It works in floating point. It's compared with trying every schedule, for up to three tiny units over
-  five hours. Its printed verdicts are also compared with the exact best for a whole day, on three to five
-  units of up to 400 MW, of which at most two are held back by their ramp rates. That includes searches
-  that are cut short, and prices that nearly tie. No best is known for a larger station, so with eight
-  units the verdicts are only set against other plans. With notices, the comparisons are for up to three
-  tiny units over six hours, and for three large ones over a day. So are those for the hours that
-  `--until` shows.
+- That the search finds the best plan, and that "unavoidable", "not below", "within 0.01%" and "Any cut
+  would add as much or more" are true. The search works in floating point, and is compared with:
+  - Trying every schedule, for up to three tiny units over five hours.
+  - The exact best for a whole day, on three to five units of up to 400 MW, of which at most two are held
+    back by their ramp rates. That includes searches that are cut short, and prices that nearly tie.
+  - Other plans, for eight units, since no best is known for so large a station.
+  - With notices or `--until`, the best for up to three tiny units over six hours, and for three large ones
+    over a day.
 - That all impossible notices are refused, that the unit and the hour that are named are the first, and
   that any other notices get a plan. Refusals are compared with trying every schedule of a tiny unit over
   16 hours.
-- Reading the files, and printing the sheet. test/audit.py checks every figure but a "not below" against
-  the input files alone, for up to 102 units over a week, and for 500 small stations with odd figures.
-  The week and 200 of those are also run with notices.
+- Reading the files, printing the sheet, and the exit code. test/audit.py checks every figure but a
+  "not below" against the input files alone, for up to 102 units over a week, and for 500 small stations
+  with odd figures. The week and 200 of those are also run with notices.
 - That `--until` finds the right hour, leaves the search alone and prints just those hours. test/audit.py
   compares the sheet with the whole one, for the week and for 200 more small stations.
 - That the search never stops on an error of its own, and that the sums for an accepted input can't
