@@ -661,3 +661,70 @@ test "a surplus that could be put off to a later hour isn't called unavoidable" 
     )
   })
 }
+
+const night_units = evening_units.replace("Gas", "Gas 1")
+const night = "22:00,28\n23:00,25\n00:00,24\n01:00,26\n"
+
+test "every file of notices counts, and has its own header and separator" with scenarios {
+  with_forecast(night_units, night, () => {
+    write_file(
+      "outages",
+      "unit,kind,from,to,mw,remark\nCoal,out,00:00+1,01:00+1,,\"leak, 6\"\" pipe\"\n",
+    )
+    write_file("derates", "kind;unit;mw;from;to\nmax;Gas 1;20;;\n")
+    stdout = """
+      Hourly sheet, in MW
+      Hour     Demand  Coal  Gas 1  Oil  Output  Short  Surplus  Secure
+      22:00        28    24      2    2      28      0        0     yes
+      23:00        25    21      2    2      25      0        0     yes
+      00:00+1      24   out     20    4      24      0        0      NO
+      01:00+1      26   out     20    6      26      0        0      NO
+
+      Orders
+      00:00+1  Coal  stop
+
+      Notices
+      Coal   00:00+1 to 01:00+1  out
+      Gas 1  22:00 to 01:00+1    at most 20 MW
+
+      Hours that aren't covered: none
+
+      Hours with a surplus: none
+
+      Hours that aren't secure
+      00:00+1  a trip could lose 20 MW, and the other units can add 11
+      01:00+1  a trip could lose 20 MW, and the other units can add 9
+
+      Fuel for output   3,500.00
+      Hours of running    120.00
+      Starts                0.00
+      Total cost        3,620.00
+
+      The missing reserve of 20 MWh is unavoidable without more shortfall or surplus.
+      The cost of 3,620.00 is within 0.01% of the least possible without more shortfall, surplus or missing reserve.
+
+      """
+    expect run_command("units forecast --notices outages --notices derates")
+      == CommandResult { exit_code: 0, stdout }
+  })
+}
+
+test "the first file of notices that's missing or bad is refused, before any that can't be kept"
+    with scenarios {
+  with_notices(night_units, night, "Coal,run,,,31\n", () => {
+    write_file("bad", "unit,kind,from,to,mw\nWind,out,,,\n")
+    (missing, bad) = ("gone: no such file or folder", "bad: line 2: no unit has that name")
+    expect run_command("units forecast --notices gone --notices notices") == refusal(missing)
+    expect run_command("{noticed} --notices gone --notices bad") == refusal(missing)
+    expect run_command("{noticed} --notices bad --notices gone") == refusal(bad)
+  })
+}
+
+test "notices that clash are refused, though each file could be kept alone" with scenarios {
+  with_notices(night_units, night, "Coal,out,00:00+1,01:00+1,\n", () => {
+    write_file("runs", "unit,kind,from,to,mw\nCoal,run,01:00+1,01:00+1,\n")
+    expect run_command("{noticed} --notices runs") == refusal(
+      "notices, runs: Coal can't keep its notices: whatever it does, it breaks one by hour 01:00+1"
+    )
+  })
+}
