@@ -1,4 +1,5 @@
 // These tests run the real main on a simulated machine.
+import random
 import server/scenarios { CommandResult, run_command, write_file }
 
 const header = "name,min_mw,max_mw,ramp_mw,min_on,min_off,cost_per_mwh,cost_per_hour,"
@@ -726,5 +727,45 @@ test "notices that clash are refused, though each file could be kept alone" with
     expect run_command("{noticed} --notices runs") == refusal(
       "notices, runs: Coal can't keep its notices: whatever it does, it breaks one by hour 01:00+1"
     )
+  })
+}
+
+// The cells of a notice for the night, which may well be impossible to keep beside others.
+fn odd_notice(edit rng: random.Rng) -> List<Text> {
+  (name, hour) = (["Coal", "Gas 1", "Oil"][rng.below(3)], ["", "23:00", "01:00+1"][rng.below(3)])
+  kind = ["out", "max", "max", "run"][rng.below(4)]
+  [name, kind, hour, hour, if kind == "out" { "" } else { "{rng.between(0, 15)}" }]
+}
+
+// Its separator and the order of its columns are drawn too.
+fn notices_file(rows: [List<Text>], edit rng: random.Rng) -> Text {
+  (separator, order) = ([",", ";", "\t"][rng.below(3)], rng.sample([0, 1, 2, 3, 4], 5))
+  titles: List<List<Text>> = [["unit", "kind", "from", "to", "mw"]]
+  (titles + rows).map(row => order.map(at => row[at]).join(separator)).join("\n")
+}
+
+test "however notices are split among files, each row counts as if they were one" (seed: u32)
+    with scenarios {
+  var rng = random.new(seed), rows = List<List<Text>>(), command = "units forecast"
+  with_forecast(night_units, night, () => {
+    for file in 0..rng.between(1, 4) {
+      own_rows = List.filled_by(rng.below(3), _ => odd_notice(edit rng))
+      write_file("part{file}", notices_file(own_rows, edit rng))
+      command.add(" --notices part{file}")
+      rows += own_rows
+    }
+
+    write_file("notices", notices_file(rows, edit rng))
+    (split, whole) = (run_command(command), run_command(noticed))
+    expect split.exit_code == whole.exit_code and split.stdout == whole.stdout
+
+    // A refusal only differs in the files that it begins with.
+    problem = whole.stderr.trim_prefix("generators: notices")
+    expect split.stderr.ends_with(problem)
+    if split.exit_code == 2 {
+      expect problem.contains("can't keep its notices")
+    } else {
+      expect split.stdout.count(" to ") == rows.size
+    }
   })
 }
