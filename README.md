@@ -68,6 +68,9 @@ past the last hour, so include the next morning if the evening's stops should al
 included. Left empty, they're the first hour and the last. Where notices overlap, all of them apply. The
 sheet lists them after the orders.
 
+Repeat `--notices` for more files. Each has its own header and separator, and counts as if its rows followed
+the previous file's. If any is missing or bad, the first of those is refused by name.
+
 A notice never excuses a unit from its own rules, so the plan brings it down, or starts and raises it, in
 time. If a unit can't keep its notices whatever it does, there's no sheet, and the exit code is 2. The
 message names the first such unit, and the first hour by which it must have broken one.

@@ -1,4 +1,4 @@
-// generators UNITS FORECAST [--notices FILE] [--until HOUR]
+// generators UNITS FORECAST [--notices FILE]... [--until HOUR]
 //
 // Reads the files, finds a plan and prints its sheet. No other module uses a port.
 import cli
@@ -6,7 +6,7 @@ import io
 import system
 import ./excerpts { Excerpt }
 import ./input
-import ./notices { Notices }
+import ./notices { Notice, Notices }
 import ./outlooks
 import ./search
 import ./plans { Station }
@@ -16,7 +16,8 @@ import ./sheet
 data Options {
   units: cli.File,     // a CSV file with a row for each unit
   forecast: cli.File,  // a CSV file with a row for each hour
-  notices: cli.File?,  // a CSV file with a row for each outage, derate or must-run notice
+  // a CSV file with a row for each outage, derate or must-run notice; repeat it for more files
+  notices: List<cli.File>,
   // the last hour to show, as in 23:00 or 6:00+1; the whole forecast is still planned
   until: Text?,
   effort: Effort = 10,  // how long to search, roughly in seconds for each aim that's hard to settle
@@ -50,13 +51,20 @@ fn load<T: Owned>(file: cli.File, parse: fn(Str) -> T fails input.Invalid) -> T 
   }
 }
 
-// Refuses a bad row, and then any notices that a unit can't keep.
-fn add_notices(edit station: Station, file: cli.File, labels: [Text]) {
-  station.notices = Notices.of(load(file, text => input.read_notices(text, station.fleet, labels)))
+// Refuses the first file that's missing or bad, and then any notices that a unit can't keep.
+fn add_notices(edit station: Station, files: [cli.File], labels: [Text]) {
+  var list = List<Notice>()
+  for file in files {
+    list += load(file, text => input.read_notices(text, station.fleet, labels))
+  }
+
+  station.notices = Notices.of(list)
+
   impasse = outlooks.first_impasse(station) else return
   (name, label) = (station.fleet[impasse.unit].name, labels[impasse.hour])
   problem = "{name} can't keep its notices: whatever it does, it breaks one by hour {label}"
-  fail Failure { outcome: :bad_input, message: "{file.text()}: {problem}" }
+  file_names = files.map(file => copy file.text()).join(", ")
+  fail Failure { outcome: :bad_input, message: "{file_names}: {problem}" }
 }
 
 // How many of the forecast's hours the sheet shows.
@@ -81,11 +89,12 @@ fn run(options: Options) -> Outcome {
     fail Failure { outcome: :bad_input, message: "the costs are too large to add up" }
   }
 
-  if options.notices is some(file) { add_notices(edit station, file, forecast.labels) }
+  has_notices = not options.notices.is_empty()
+  if has_notices { add_notices(edit station, options.notices, forecast.labels) }
 
   work = options.effort * work_per_effort
   excerpt = Excerpt.of(search.best_plan(station, work), end, work)
-  text = sheet.render(excerpt, forecast.labels, lists_notices: options.notices is not none)
+  text = sheet.render(excerpt, forecast.labels, lists_notices: has_notices)
   io.write_stdout(text) catch e {
     fail Failure { outcome: :lost_output, message: "the sheet is incomplete: {e.text()}" }
   }
