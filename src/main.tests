@@ -769,3 +769,22 @@ test "however notices are split among files, each row counts as if they were one
     }
   })
 }
+
+test "ditto marks that would swallow a notice are refused" with scenarios {
+  with_forecast(night_units, night, () => {
+    write_file(
+      "notices",
+      "unit,kind,from,to,mw,remark\nGas 1,max,,,20,cooling water\n"
+        + "Oil,max,,,12,\"\nCoal,out,00:00+1,01:00+1,,\"\n",
+    )
+    expect run_command(noticed) == refusal("notices: line 3: a quoted cell holds a line break")
+  })
+}
+
+test "ditto marks that would swallow the forecast's last hour are refused" with scenarios {
+  with_forecast(night_units, night, () => {
+    write_file("forecast", "hour,demand_mw,note\n1,25,\n2,25,mild\n3,25,\"\n4,90,\"\n")
+    expect run_command("units forecast")
+      == refusal("forecast: line 4: a quoted cell holds a line break")
+  })
+}
