@@ -37,6 +37,7 @@
 - Input is refused if the dearest conceivable plan would cost more than about 9 × 10^16.
 - Clock hours after the first midnight are shown as `06:00+1`.
 - Columns may come in any order and case, other columns are ignored unless two share a name, and semicolons or tabs may stand for commas.
+- The line breaks that a cell can't hold are LF and CR. Other characters, such as U+2028, don't end a line in CSV, and are accepted.
 - Only an hour's own notices limit its cover. A unit that's on its way down to an outage still counts in full.
 - A `run` with no `mw` is kept by running at 0 MW, if the unit's minimum is 0.
 - A notice can't call off a start that's under way. If that start runs into an outage, the notices are refused.

@@ -33,6 +33,9 @@ the sheet couldn't be written.
 Each file is CSV with a header. Power is in whole megawatts and time in whole hours, each up to a
 million. Money has at most two decimals, and goes up to a billion.
 
+Each row has to be on one line. A cell may be in quotes, but one that holds a line break is refused, even in
+the header or a column that's ignored. Otherwise two ditto marks (`"`) would swallow a row.
+
 | Column for a unit | Meaning |
 |-|-|
 | `name` | Its heading on the sheet |

@@ -245,3 +245,8 @@ fn expect_no_row_lost(kind: FileKind, seed: Int) {
 test "every row counts, or the first with a cell that runs past its line is refused" (seed: u32) {
   for kind in FileKind.all { expect_no_row_lost(kind, seed) }
 }
+
+test "a stray quote is blamed on its own line, though later remarks hold another separator" {
+  text = "hour\t\"a, b\"\tdemand_mw\n1\t\"leak\t50\n2\t\"a, b; c\"\t50\n3\t\"a, b; c\"\t50\n"
+  expect read_forecast(text) fails Invalid { message: "line 2: a quoted cell holds a line break" }
+}
