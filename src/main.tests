@@ -459,7 +459,7 @@ test "a start that's ordered in the hours shown is charged, though its power com
   })
 }
 
-test "a shortfall after the last hour shown has no line, and exits with 0" with scenarios {
+test "a shortfall after the last hour shown is listed apart, and exits with 0" with scenarios {
   units = "A,2,20,20,1,1,20,10,50,0,50,0,0,on,5,12\n" + "B,2,18,18,1,1,30,10,50,0,50,0,0,on,5,2\n"
   forecast = "1,15\n2,18\n3,16\n4,47\n5,14\n"
   with_forecast(units, forecast, () => {
@@ -473,6 +473,9 @@ test "a shortfall after the last hour shown has no line, and exits with 0" with 
       Orders: none
 
       Hours that aren't covered: none
+
+      Later hours that aren't covered
+      4  9 MW short
 
       Hours with a surplus: none
 
@@ -505,6 +508,9 @@ test "a shortfall in the hours shown has its own amount, and exits with 1" with 
 
       Hours that aren't covered
       00:00+1  5 MW short
+
+      Later hours that aren't covered
+      02:00+1  9 MW short
 
       Hours with a surplus: none
 
@@ -786,5 +792,52 @@ test "ditto marks that would swallow the forecast's last hour are refused" with 
     write_file("forecast", "hour,demand_mw,note\n1,25,\n2,25,mild\n3,25,\"\n4,90,\"\n")
     expect run_command("units forecast")
       == refusal("forecast: line 4: a quoted cell holds a line break")
+  })
+}
+
+test "each hour that an outage leaves short is listed, though the sheet ends before it"
+    with scenarios {
+  forecast = "22:00,28\n23:00,25\n00:00,50\n01:00,40\n02:00,52\n"
+  with_notices(night_units, forecast, "Coal,out,00:00+1,,\n", () => {
+    stdout = """
+      Hourly sheet, in MW
+      Hour   Demand  Coal  Gas 1  Oil  Output  Short  Surplus  Secure
+      22:00      28    24      2    2      28      0        0     yes
+      23:00      25    21      2    2      25      0        0     yes
+
+      Orders: none
+
+      Notices
+      Coal  00:00+1 to 02:00+1  out
+
+      Hours that aren't covered: none
+
+      Later hours that aren't covered
+      00:00+1  5 MW short
+      02:00+1  7 MW short
+
+      Hours with a surplus: none
+
+      Hours that aren't secure: none
+
+      Fuel for output   1,300.00
+      Hours of running     70.00
+      Starts                0.00
+      Total cost        1,370.00
+
+      The cost of 7,445.00 for all 5 hours is within 0.01% of the least possible without more shortfall, surplus or missing reserve.
+
+      """
+    expect run_command("{noticed} --until 23:00") == CommandResult { exit_code: 0, stdout }
+  })
+}
+
+test "the later hours that are short are lined up for their own rows" with scenarios {
+  with_files(pair, [201, 50, 50, 50, 50, 50, 50, 50, 500, 210], () => {
+    expect run_command("units forecast --until 1").stdout.contains(
+      "\nHours that aren't covered\n1  1 MW short\n"
+        + "\nLater hours that aren't covered\n9   300 MW short\n10  10 MW short\n"
+        + "\nHours with a surplus"
+    )
   })
 }

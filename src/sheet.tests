@@ -62,6 +62,9 @@ test "a sheet that ends early has only those hours, but for its line on the whol
 
     Hours that aren't covered: none
 
+    Later hours that aren't covered
+    01:00+1  10 MW short
+
     Hours with a surplus: none
 
     Hours that aren't secure
