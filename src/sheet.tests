@@ -1,5 +1,5 @@
 import ./notices { Notice, Notices }
-import ./samples { nimble, notice, schedule }
+import ./samples { nimble, notice, odd_station, random_plan, schedule }
 import ./search { Finding }
 import ./units { Start }
 
@@ -122,4 +122,29 @@ test "the sheet shows the hours out, and lists the notices after the orders" {
 
     Hours that aren't covered: none
     """)
+}
+
+// The rows under a heading, each as its words.
+fn rows_under(text: Str, heading: Str) -> List<Text> {
+  rest = text.cut_text("\n\n{heading}\n").1 else return []
+  rest.cut_text("\n\n").0.lines().map(line => line.words().list().join(" "))
+}
+
+test "every hour that a plan leaves short is listed, wherever the sheet ends" (seed: u32) {
+  plan = random_plan(odd_station(seed, 2, 12), seed)
+  labels = List.filled_by(12, hour => "{hour + 1}")
+  for end in 1..=12 {
+    var shown = List<Text>(), later = List<Text>()
+    for hour, demand in plan.station.demand {
+      missing = demand - plan.schedules.sum(activities => activities[hour].output())
+      if missing <= 0 { continue }
+      edit rows = if hour < end { shown } else { later }
+      rows.push("{labels[hour]} {missing} MW short")
+    }
+
+    text = render(Excerpt.of(Finding { plan, bounds: [0, 0, 0, 0] }, end, 0), labels)
+    expect rows_under(text, "Hours that aren't covered") == shown
+    expect rows_under(text, "Later hours that aren't covered") == later
+    expect text.contains("Later") == not later.is_empty()
+  }
 }

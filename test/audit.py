@@ -205,10 +205,21 @@ def audit_cut(cut, hour_count, rows, orders, verdicts):
     return on_megawatts
 
 
+def audit_later_hours(cut, parts):
+    """Checks the list of later hours against the whole sheet's table, and returns the other parts."""
+    later_rows = table(cut.whole.split("\n\n")[0].splitlines()[2 + cut.end:])
+    expected = [[row[0], f"{row[-3]} MW short"] for row in later_rows if row[-3] != "0"]
+    if not expected:
+        return parts
+    *before, later, surplus, insecure, costs, verdicts = parts
+    assert section(later, "Later hours that aren't covered") == expected
+    return [*before, surplus, insecure, costs, verdicts]
+
+
 def audit_sheet(units, forecast, notices, sheet, cut=None):
     """`notices` is None for a run without that option, and `cut` for a sheet that has every hour."""
     parts = [part.splitlines() for part in sheet.split("\n\n")]
-    hourly, orders, *listed, short, surplus, insecure, costs, verdicts = parts
+    hourly, orders, *listed, short, surplus, insecure, costs, verdicts = audit_later_hours(cut, parts) if cut else parts
     header, *rows = section(hourly, "Hourly sheet, in MW")
     assert header == ["Hour", "Demand", *(unit["name"] for unit in units), "Output", "Short", "Surplus", "Secure"]
     expected = [] if notices is None else [[notice_line(notice, forecast) for notice in notices]]
@@ -415,5 +426,5 @@ cut_sheets = "".join(audit_odd_until(seed) for seed in range(500, 700))
 coal = {**read_rows(EXAMPLE / "units.csv")[0], "ramp_mw": 200, "min_off": 3, "hot_warm_up": 0}
 outage = [Notice(coal["name"], "out", 2, 2, None)]
 cut_sheets += audit_until(audit_inputs([coal], [80, 80, 0, 200, 200], outage), 2, outage)
-for words in ["for all", "start, on in", "must run", "is unavoidable", "to the later hours"]:
+for words in ["for all", "start, on in", "must run", "is unavoidable", "to the later hours", "Later hours"]:
     assert words in cut_sheets, f"no sheet had {words!r} to check"
