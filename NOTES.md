@@ -15,6 +15,7 @@
 9. Notices are refused as impossible only if no schedule keeps them.
 10. With `--until`, the rows and orders are just those that the whole sheet has for those hours, given the same files and effort. Rule 6 is then about the orders and outputs that are shown.
 11. Every row of every file given counts, unless it's blank, or else there's no sheet.
+12. Every hour that the plan leaves short is listed, wherever the sheet ends.
 
 ## Other rules
 - The plan makes no guess at the day after the forecast. The user adds the next morning to it.
@@ -44,7 +45,7 @@
 - A notice's unit is matched as duplicate names are, and its hours have to be the forecast's labels, with or without leading zeros. So `24:00` is refused, and so is `00:00` for `00:00+1`.
 - A notices file whose header lacks one of the five columns is refused even if it has no rows, since that line may be a notice.
 - Missing files and bad rows are reported before impossible notices. That message begins with the names of all the notices files, and its first unit is the first in the units file.
-- `--until` ends the table, the orders, the lists of hours, the cost table and the exit code with its hour. The whole forecast is still planned, and every notice is listed.
+- `--until` ends the table, the orders, the lists of hours, the cost table and the exit code with its hour. The whole forecast is still planned, and every notice is listed. Later hours that are short have a list of their own, but a later surplus or insecure hour isn't shown.
 - A start that's ordered in the hours shown is charged in full, even if its power comes later.
 - The closing lines on shortfall, surplus and missing reserve give the amounts in the hours shown, and their "unavoidable" and "not below" are about those hours too. Their "without more ..." is about the whole forecast, so a surplus that prevents a later shortfall is unavoidable.
 - The closing line on cost is for the whole forecast, and says how many hours that is if some aren't shown. A plan that costs nothing has no such line.

@@ -86,6 +86,12 @@ or `24`. One that isn't in the forecast is refused, and the forecast's last give
 The table, the orders, the lists of hours and the cost table have only the hours shown. A start that's
 ordered in them is charged in full, even if its power comes later. Every notice is still listed.
 
+If the plan leaves any later hour short, one more list follows the hours that aren't covered. It doesn't
+change the exit code.
+
+    Later hours that aren't covered
+    2  300 MW short
+
 The last line is about the whole plan's cost, as in `The cost of 4,910.00 for all 6 hours is within ...`.
 The lines before it are about the hours shown, though their "without more ..." is about the whole forecast.
 The plan may accept a shortfall, a surplus or missing reserve in those hours to have less later, and then

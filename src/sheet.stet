@@ -12,7 +12,8 @@ pub fn render(excerpt: Excerpt, labels: [Text], lists_notices: Bool = false) -> 
   require labels.size == excerpt.whole.plan.station.demand.size
 
   (plan, end) = (excerpt.whole.plan, excerpt.end)
-  shown = plan.hours_before(end)
+  all_hours = plan.hours_before(labels.size)
+  shown = all_hours[..end]
   var sections: List<Text> = [
     "Hourly sheet, in MW\n" + hourly_table(plan, shown, labels),
     section("Orders", order_rows(plan, end, labels)),
@@ -22,8 +23,13 @@ pub fn render(excerpt: Excerpt, labels: [Text], lists_notices: Bool = false) -> 
     sections.push(section("Notices", notice_rows(plan.station, labels)))
   }
 
+  sections.push(section("Hours that aren't covered", hour_notes(shown, labels, shortfall_note)))
+  later_rows = hour_notes(all_hours[end..], labels[end..], shortfall_note)
+  if not later_rows.is_empty() {
+    sections.push(section("Later hours that aren't covered", later_rows))
+  }
+
   sections += [
-    section("Hours that aren't covered", hour_notes(shown, labels, shortfall_note)),
     section("Hours with a surplus", hour_notes(shown, labels, surplus_note)),
     section("Hours that aren't secure", hour_notes(shown, labels, security_note)),
     cost_table(plan.cost_before(end)),
@@ -103,9 +109,9 @@ fn kind_text(kind: Kind) -> Text {
   }
 }
 
-fn hour_notes(shown: [Hour], labels: [Text], note: fn(Hour) -> Text?) -> List<List<Text>> {
+fn hour_notes(stretch: [Hour], labels: [Text], note: fn(Hour) -> Text?) -> List<List<Text>> {
   var rows = List<List<Text>>()
-  for at, hour in shown {
+  for at, hour in stretch {
     if note(hour) is some(text) { rows.push([labels[at], text]) }
   }
 
