@@ -841,3 +841,45 @@ test "the later hours that are short are lined up for their own rows" with scena
     )
   })
 }
+
+test "a unit that's repeated with a no-break space in its name is refused" with scenarios {
+  with_forecast(night_units + "Gas\u{a0}1,2,30,30,1,1,40,10,20,0,20,0,0,on,5,2\n", night, () => {
+    expect run_command("units forecast")
+      == refusal("units: line 5: an earlier unit has the same name")
+  })
+}
+
+test "a notice finds its unit, whatever can't be seen in the name" with scenarios {
+  rows = "gas\u{a0} 1,max,,,20\nCo\u{200b}al,max,23:00,00:00+1,18\n"
+  with_notices(night_units, night, rows, () => {
+    stdout = """
+      Hourly sheet, in MW
+      Hour     Demand  Coal  Gas 1  Oil  Output  Short  Surplus  Secure
+      22:00        28    24      2    2      28      0        0     yes
+      23:00        25    18      5    2      25      0        0     yes
+      00:00+1      24    18      4    2      24      0        0     yes
+      01:00+1      26    22      2    2      26      0        0     yes
+
+      Orders: none
+
+      Notices
+      Gas 1  22:00 to 01:00+1  at most 20 MW
+      Coal   23:00 to 00:00+1  at most 18 MW
+
+      Hours that aren't covered: none
+
+      Hours with a surplus: none
+
+      Hours that aren't secure: none
+
+      Fuel for output   2,640.00
+      Hours of running    140.00
+      Starts                0.00
+      Total cost        2,780.00
+
+      The cost of 2,780.00 is within 0.01% of the least possible without more shortfall, surplus or missing reserve.
+
+      """
+    expect run_command(noticed) == CommandResult { exit_code: 0, stdout }
+  })
+}
