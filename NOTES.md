@@ -34,7 +34,8 @@
 - Reserve is kept as far as it can be even in an hour that can't be made secure.
 - The trip that's shown for an hour is the one that would leave the most power lost, which may not be the largest unit's.
 - An hour with no demand and no output is secure.
-- A missing or repeated hour, two units with one name (in any case), or a present output outside the unit's range is refused.
+- A missing or repeated hour, or a present output outside the unit's range, is refused.
+- A name with nothing but white space and invisible characters is no name. Any other control characters in names all count as the same one.
 - Input is refused if the dearest conceivable plan would cost more than about 9 × 10^16.
 - Clock hours after the first midnight are shown as `06:00+1`.
 - Columns may come in any order and case, other columns are ignored unless two share a name, and semicolons or tabs may stand for commas.
@@ -42,7 +43,7 @@
 - Only an hour's own notices limit its cover. A unit that's on its way down to an outage still counts in full.
 - A `run` with no `mw` is kept by running at 0 MW, if the unit's minimum is 0.
 - A notice can't call off a start that's under way. If that start runs into an outage, the notices are refused.
-- A notice's unit is matched as duplicate names are, and its hours have to be the forecast's labels, with or without leading zeros. So `24:00` is refused, and so is `00:00` for `00:00+1`.
+- A notice's hours have to be the forecast's labels, with or without leading zeros. So `24:00` is refused, and so is `00:00` for `00:00+1`.
 - A notices file whose header lacks one of the five columns is refused even if it has no rows, since that line may be a notice.
 - Missing files and bad rows are reported before impossible notices. That message begins with the names of all the notices files, and its first unit is the first in the units file.
 - `--until` ends the table, the orders, the lists of hours, the cost table and the exit code with its hour. The whole forecast is still planned, and every notice is listed. Later hours that are short have a list of their own, but a later surplus or insecure hour isn't shown.

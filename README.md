@@ -48,6 +48,10 @@ the header or a column that's ignored. Otherwise two ditto marks (`"`) would swa
 | `cold_after` | A start is cold once the unit has been off for this long |
 | `state`, `hours`, `output_mw` | How it stands as the forecast's first hour begins. `on,12,150` has run for 12 hours and gives 150 MW, `off,30,0` has been off for 30, and `ready_in,2,0` is warming up with 2 to go |
 
+No two units may have the same name. Case and invisible characters, such as a zero-width space, don't count.
+Any run of white space is one space, or nothing at either end, so `Gas1` and `Gas 1` are different. A notice
+finds its unit in the same way, and the sheet shows each name as it's written in the units file.
+
 The forecast has `hour` and `demand_mw`, for any number of hours in a row. Name them by the clock
 (`06:00`), or by number (1, 2, 3), which also suits a day when the clocks change. The plan sees nothing
 past the last hour, so include the next morning if the evening's stops should allow for it.

@@ -97,8 +97,16 @@ data UnitRow {
 
 UnitRow is csv.Csv
 
-// Names are compared as the sheet's tables show them, since that's all that the shift can go by.
-fn name_key(name: Str) -> Text { unicode.name_key(unicode.format_table([[name]], [])) }
+// Names are compared by how they look, since that's all that the shift can go by. The sheet's
+// tables show any control characters that are left as one and the same mark.
+fn name_key(name: Str) -> Text {
+  var visible = ""
+  for character in name.chars {
+    if not unicode.is_default_ignorable(character) { visible.push_char(character) }
+  }
+
+  unicode.name_key(unicode.format_table([[unicode.words(visible).join(" ")]], []))
+}
 
 fn UnitRow.problem(self) -> Str? {
   if name_key(@name).is_empty() { return "the unit has no name" }
