@@ -157,13 +157,13 @@ fn notices_problem(text: Str) -> Text {
 
 fn row_problem(bad_row: Str) -> Text { notices_problem(notices_header + "Gas,run,,,\n{bad_row}") }
 
-test "an hour that isn't on the sheet is refused" {
+test "an hour that isn't in the forecast is refused" {
   hour =
     each("00:00", "24:00", "23:00+1", "23:00+0", "02:00+1", "23", "0", "23:30", ":00+1", "+23:00")
   expect row_problem("Gas,out,{hour},,")
-    == "line 3: from has to be one of the sheet's hours, 23:00 to 01:00+1"
+    == "line 3: from has to be one of the forecast's hours, 23:00 to 01:00+1"
   expect row_problem("Gas,out,,{hour},")
-    == "line 3: to has to be one of the sheet's hours, 23:00 to 01:00+1"
+    == "line 3: to has to be one of the forecast's hours, 23:00 to 01:00+1"
 }
 
 test "any other bad notice is refused with its line" {

@@ -383,7 +383,7 @@ test "an hour after midnight needs its day" with scenarios {
   forecast = "22:00,25\n23:00,25\n00:00,25\n01:00,25\n"
   with_notices(units, forecast, "A,max,22:00,23:00,20\nB,out,00:00,01:00,\n", () => {
     expect run_command(noticed)
-      == refusal("notices: line 3: from has to be one of the sheet's hours, 22:00 to 01:00+1")
+      == refusal("notices: line 3: from has to be one of the forecast's hours, 22:00 to 01:00+1")
   })
 }
 
@@ -881,5 +881,13 @@ test "a notice finds its unit, whatever can't be seen in the name" with scenario
 
       """
     expect run_command(noticed) == CommandResult { exit_code: 0, stdout }
+  })
+}
+
+test "a notice's hour has to be one of the forecast's, though the sheet ends sooner"
+    with scenarios {
+  with_notices(pair, "1,50\n2,50\n3,50\n4,50\n", "A,out,9,9,\n", () => {
+    expect run_command("{noticed} --until 2")
+      == refusal("notices: line 2: from has to be one of the forecast's hours, 1 to 4")
   })
 }
