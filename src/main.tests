@@ -891,3 +891,12 @@ test "a notice's hour has to be one of the forecast's, though the sheet ends soo
       == refusal("notices: line 2: from has to be one of the forecast's hours, 1 to 4")
   })
 }
+
+test "any hour that's refused is told the same range, wherever the sheet ends" with scenarios {
+  until = each("", "--until 22:00", "--until 0:00+1", "--until 1:00+1")
+  (column, row) = each(("from", "Oil,max,9:00,,9"), ("to", "Oil,max,,9:00,9"))
+  with_notices(night_units, night, row, () => {
+    rule = run_command("units forecast --until 9:00").stderr.trim_prefix("generators: --until ")
+    expect run_command("{noticed} {until}") == refusal("notices: line 2: {column} {rule.trim()}")
+  })
+}
