@@ -71,8 +71,8 @@ past the last hour, so include the next morning if the evening's stops should al
 | `max` | It gives at most `mw`, and is cover for a trip only up to that. Below its minimum it can't run, but may warm up |
 | `run` | It runs, and gives at least `mw` if that's filled in |
 
-`from` and `to` are hours as the sheet labels them, such as `06:00`, `06:00+1` or `7`, and both are
-included. Left empty, they're the first hour and the last. Where notices overlap, all of them apply. The
+`from` and `to` are hours of the forecast as a sheet labels them, such as `06:00`, `06:00+1` or `7`, and both
+are included. Left empty, they're the first hour and the last. Where notices overlap, all of them apply. The
 sheet lists them after the orders.
 
 Repeat `--notices` for more files. Each has its own header and separator, and counts as if its rows followed

@@ -255,15 +255,15 @@ pub fn read_notices(text: Str, fleet: [Unit], labels: [Text]) -> List<Notice> {
   unit_numbers = Map.of(List.filled_by(fleet.size, at => at), at => (name_key(fleet[at].name), at))
   hour_numbers = Map.of(List.filled_by(labels.size, at => at), at => (label_key(labels[at]), at))
   (first_label, last_label) = (labels[0], labels[labels.size - 1])
-  on_sheet = "has to be one of the sheet's hours, {first_label} to {last_label}"
+  in_forecast = "has to be one of the forecast's hours, {first_label} to {last_label}"
 
   var list = List<Notice>()
   each_row<NoticeRow>(text, (row, line) => {
     unit = unit_numbers.get(name_key(row.unit)) else fail invalid_at(line, "no unit has that name")
     first = hour_numbers.get(label_key(if row.from.is_empty() { first_label } else { row.from }))
-      else fail invalid_at(line, "from {on_sheet}")
+      else fail invalid_at(line, "from {in_forecast}")
     last = hour_numbers.get(label_key(if row.to.is_empty() { last_label } else { row.to }))
-      else fail invalid_at(line, "to {on_sheet}")
+      else fail invalid_at(line, "to {in_forecast}")
     if first > last { fail invalid_at(line, "from is after to") }
     list.push(Notice { unit, kind: row.read_kind(line), first, last })
   })
