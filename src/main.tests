@@ -900,3 +900,15 @@ test "any hour that's refused is told the same range, wherever the sheet ends" w
     expect run_command("{noticed} {until}") == refusal("notices: line 2: {column} {rule.trim()}")
   })
 }
+
+test "a higher effort isn't advised for a search that ended by itself" with scenarios {
+  // Rounding keeps the search from ruling out the last 3 MWh, however long it may take.
+  units = "U0,184345,184346,300000,0,2,0,0,0,0,0,0,0,ready_in,0,0\n"
+    + "U1,173943,173947,2,0,2,0,0,0,1,0,1,3,on,0,173943\n"
+    + "U2,132029,132031,1,3,2,0,0,0,1,0,1,4,off,2,0\n"
+  with_files(units, [358295, 305977, 305970, 358295, 132027, 173949, 3, 305974], () => {
+    expect run_command("units forecast --effort {each(1, 1_000_000)}").stdout.lines().last()
+      == "The missing reserve of 1,401,629 MWh might be cut, but not below 1,401,626 MWh"
+        + " without more shortfall or surplus."
+  })
+}
