@@ -69,6 +69,29 @@ fn odd_unit(edit rng: random.Rng) -> Unit {
   }
 }
 
+// Units that are huge but have a range of a few megawatts, and demands that some of them nearly meet.
+// That strains the search's floating point.
+pub fn narrow_station(seed: Int) -> Station {
+  var rng = random.new(seed), station = odd_station(seed, 3, 8)
+  for edit unit in station.fleet {
+    base = rng.between(100_000, 300_000)
+    unit = Unit {
+      ..unit,
+      min_output: unit.min_output + base,
+      max_output: unit.max_output + base,
+      state: if unit.state is :running(hours, output) { :running(hours, output + base) } else { unit.state },
+    }
+  }
+
+  for edit demand in station.demand {
+    for unit in station.fleet {
+      if rng.chance(0.5) { demand += unit.min_output }
+    }
+  }
+
+  station
+}
+
 // Some of the unit's times become long ones, of up to `most` hours.
 pub fn with_long_times(take unit: Unit, most: Int, seed: Int) -> Unit {
   var rng = random.new(seed)

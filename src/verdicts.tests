@@ -4,7 +4,7 @@ import ./excerpts { Excerpt }
 import ./exhaustive { Cut }
 import ./known_best
 import ./plans { Aim, Plan, Station }
-import ./samples { day_station, odd_station, random_plan, with_notices }
+import ./samples { day_station, narrow_station, odd_station, random_plan, with_notices }
 import ./search { Finding }
 import ./sheet
 import ./units
@@ -208,4 +208,32 @@ test "a demand that some plan for eight units meets exactly is met exactly" {
   finding = search.best_plan(known.station, 300_000_000)
   expect finding.plan.score()[..2] == [0, 0]
   expect_true_as_worded(finding, [known.score()])
+}
+
+// About one of these stations in sixty is left with a gap, so the test tries many.
+test "a higher effort is never advised after a search that had no limit" {
+  set_time_limit(300s)
+  var gap_count = 0
+  for seed in 0..900 {
+    finding = search.best_plan(narrow_station(seed), Int.max_value())
+    if Aim.all.all(aim => finding.is_settled(aim)) { continue }
+    gap_count += 1
+    for end in 1..=8 {
+      expect not sheet_until(finding, end, Int.max_value()).contains("--effort")
+    }
+  }
+
+  expect gap_count > 0
+}
+
+// With enough work, every aim of so small a station is settled.
+test "a higher effort is always advised where it would close a gap" (seed: u32, work: u16) {
+  set_time_limit(120s)
+  finding = search.best_plan(odd_station(seed, 2, 5), work)
+  text = sheet_until(finding, 1 + seed % 5, work)
+  for aim in Aim.all {
+    line = line_about(text, aim) else continue
+    is_open = line.contains("might be cut") and not finding.is_settled(aim)
+    expect line.ends_with(" A higher --effort searches longer.") == is_open
+  }
 }
