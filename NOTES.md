@@ -24,6 +24,7 @@
 - An hour with a shortfall is never secure.
 - The aims have a strict order, with no price on any: the least shortfall, then the least surplus, then the least missing reserve, each summed over the forecast, and then the least cost. Notices outrank them all.
 - If the best plan takes too long to find, the sheet has the best one found, and says what it can't go below.
+- Whether the effort cut the search short is judged for each closing line's own aim. With `--until`, that includes the search for the hours shown.
 - A unit comes on at up to the larger of its ramp rate and its minimum output, and has to be back down there before it stops.
 - Warming up isn't time off. The minimum time off runs from the stop to the next start order.
 - A start can't be called off or held. The unit comes on as soon as it's warm.

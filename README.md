@@ -117,6 +117,9 @@ The search is by branch and bound, and its work is limited, so the sheet's last 
 of those is unavoidable or how much lower it might be. `--effort N` allows roughly N seconds for each
 one that's hard to settle, and is 10 by default. The same files and effort give the same sheet.
 
+A line ends with "A higher --effort searches longer." only if the effort cut its search short. With very large
+figures, rounding can leave a gap even after a search that ran to its end, and then there's no such advice.
+
 The example takes under a second. On 120 generated days for 3 to 12 units, the default took up to 26
 seconds. It always settled the shortfall and the surplus, and the missing reserve in all but four. The
 cost was settled in about three in four, and the gap was otherwise up to 11%.

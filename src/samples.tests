@@ -69,8 +69,8 @@ fn odd_unit(edit rng: random.Rng) -> Unit {
   }
 }
 
-// Units that are huge but have a range of a few megawatts, and demands that some of them nearly meet.
-// That strains the search's floating point.
+// Units that are huge but have a range of a few megawatts, and demands that some of them nearly
+// meet. That strains the search's floating point.
 pub fn narrow_station(seed: Int) -> Station {
   var rng = random.new(seed), station = odd_station(seed, 3, 8)
   for edit unit in station.fleet {
@@ -79,7 +79,11 @@ pub fn narrow_station(seed: Int) -> Station {
       ..unit,
       min_output: unit.min_output + base,
       max_output: unit.max_output + base,
-      state: if unit.state is :running(hours, output) { :running(hours, output + base) } else { unit.state },
+      state: if unit.state is :running(hours, output) {
+        :running(hours, output + base)
+      } else {
+        unit.state
+      },
     }
   }
 

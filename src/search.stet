@@ -7,8 +7,9 @@ import ./regions
 import ./solver/branching { Limits }
 
 // `bounds` has a figure for each aim. No plan has less of that aim, unless it has more than `plan`
-// of an earlier one.
-pub data Finding { plan: Plan, bounds: List<Int> }
+// of an earlier one. `cut_short` has the aims whose work ran out. Any other may still be above its
+// bound, if rounding got in the way, but more work wouldn't be used on it.
+pub data Finding { plan: Plan, bounds: List<Int>, cut_short: List<Aim> = [] }
 
 // Whether the search has shown that no plan is better on this aim, by more than the tolerance.
 pub fn Finding.is_settled(self, aim: Aim) -> Bool {
@@ -37,37 +38,49 @@ fn precision(aim: Aim) -> Int? {
 pub fn best_plan(station: Station, work: Int) -> Finding {
   claim result.plan.station == station
 
-  var plan = merit_order.quick_plan(station), bounds = List<Int>()
+  var plan = merit_order.quick_plan(station), bounds = List<Int>(), cut_short = List<Aim>()
   model = Model.of(plan)
   rough = Limits { work: work / 2, precision: 30 }
   answer = branching.minimize(model.blended_program(:shortfall), model.values, rough)
   _ = keep_better(edit plan, model.plan(answer.values))
 
-  for aim in Aim.all { bounds.push(settle(edit plan, aim, work)) }
-  Finding { plan, bounds }
+  for aim in Aim.all {
+    ending = settle(edit plan, aim, work)
+    bounds.push(ending.bound)
+    if not ending.is_finished { cut_short.push(aim) }
+  }
+
+  Finding { plan, bounds, cut_short }
 }
 
-// Improves the plan on one aim, and returns that aim's bound.
-fn settle(edit plan: Plan, aim: Aim, work: Int) -> Int {
+// How the search on one aim ended. `is_finished` is false if any part of it ran out of work.
+pub data Ending { bound: Int, is_finished: Bool }
+
+// Improves the plan on one aim.
+fn settle(edit plan: Plan, aim: Aim, work: Int) -> Ending {
   claim plan.station == old plan.station
 
-  if plan.amount(aim) == 0 { return 0 }
-  bound = search_whole(edit plan, aim, work / 8)
-  search_regions(edit plan, aim, bound, work / 2)
-  if is_close(plan, aim, bound) { return bound }
-  max(bound, search_whole(edit plan, aim, work / 8 * 3))
+  if plan.amount(aim) == 0 { return Ending { bound: 0, is_finished: true } }
+  first = search_whole(edit plan, aim, work / 8)
+  has_work_left = search_regions(edit plan, aim, first.bound, work / 2)
+  is_finished = first.is_finished and has_work_left
+  if is_close(plan, aim, first.bound) { return Ending { bound: first.bound, is_finished } }
+
+  last = search_whole(edit plan, aim, work / 8 * 3)
+  Ending { bound: max(first.bound, last.bound), is_finished: is_finished and last.is_finished }
 }
 
-fn search_whole(edit plan: Plan, aim: Aim, work: Int) -> Int {
+fn search_whole(edit plan: Plan, aim: Aim, work: Int) -> Ending {
   model = Model.of(plan)
   limits = Limits { work, precision: precision(aim) }
   answer = branching.minimize(model.program_for(aim), model.values, limits)
   _ = keep_better(edit plan, model.plan(answer.values))
-  answer.bound
+  Ending { bound: answer.bound, is_finished: answer.is_finished }
 }
 
 // Replans one region after another. They grow while they're quick to search, and shrink if not.
-fn search_regions(edit plan: Plan, aim: Aim, bound: Int, work: Int) {
+// Returns whether any work is left.
+fn search_regions(edit plan: Plan, aim: Aim, bound: Int, work: Int) -> Bool {
   claim plan.station == old plan.station
 
   var model = Model.of(plan), rng = random.new(1), work_left = work, size = first_region_size
@@ -84,6 +97,8 @@ fn search_regions(edit plan: Plan, aim: Aim, bound: Int, work: Int) {
     work_left -= answer.work
     size = if answer.is_finished { size + 1 + size / 16 } else { size - size / 8 }
   }
+
+  work_left > 0
 }
 
 const first_region_size = 48

@@ -72,7 +72,7 @@ test "regions alone can mend a plan" {
   demand = List.filled_by(100, hour => units.Megawatts(if hour % 25 == 9 { 130 } else { 50 }))
   var plan = merit_order.quick_plan(Station { fleet: [cheap, slow], demand })
   expect plan.amount(:shortfall) == 80
-  search_regions(edit plan, :shortfall, 0, ample)
+  expect search_regions(edit plan, :shortfall, 0, ample)
   expect plan.amount(:shortfall) == 0
 }
 

@@ -173,8 +173,8 @@ fn verdicts(excerpt: Excerpt) -> Text {
 fn megawatt_verdict(excerpt: Excerpt, aim: Aim) -> Text {
   subject = "The {noun(aim)} of {amount_text(aim, excerpt.amount(aim))}"
   if excerpt.is_settled(aim) { return "{subject} is unavoidable{proviso(aim)}." }
-  advice = if excerpt.whole.is_settled(aim) { only_moved } else { search_longer }
-  "{subject} {might_be_cut(aim, excerpt.bounds[Int(aim)])} {advice}"
+  advice = if excerpt.whole.is_settled(aim) { only_moved } else { effort_advice(excerpt, aim) }
+  "{subject} {might_be_cut(aim, excerpt.bounds[Int(aim)])}{advice}"
 }
 
 fn cost_verdict(excerpt: Excerpt) -> Text {
@@ -185,11 +185,14 @@ fn cost_verdict(excerpt: Excerpt) -> Text {
     return "{subject} is within 0.01% of the least possible{proviso(:cost)}."
   }
 
-  "{subject} {might_be_cut(:cost, whole.bounds[Int(Aim.cost)])} {search_longer}"
+  "{subject} {might_be_cut(:cost, whole.bounds[Int(Aim.cost)])}{effort_advice(excerpt, :cost)}"
 }
 
-const search_longer = "A higher --effort searches longer."
-const only_moved = "Any cut would add as much or more to the later hours."
+fn effort_advice(excerpt: Excerpt, aim: Aim) -> Str {
+  if excerpt.was_cut_short(aim) { " A higher --effort searches longer." } else { "" }
+}
+
+const only_moved = " Any cut would add as much or more to the later hours."
 
 fn might_be_cut(aim: Aim, bound: Int) -> Text {
   "might be cut, but not below {amount_text(aim, bound)}{proviso(aim)}."

@@ -8,7 +8,7 @@ fn troubled_day(bounds: List<Int>) -> Finding {
   gas = Unit { ..nimble(), name: "Gas", cold_start: Start { cost: 9900, warm_up: 1 } }
   station = Station { fleet: [coal, gas], demand: [50, 60, 70, 10] }
   plan = Plan.of(station, [schedule("50 40 40 -"), schedule("w 20 20 15")]) else panic("allowed")
-  Finding { plan, bounds }
+  Finding { plan, bounds, cut_short: [:missing_reserve, :cost] }
 }
 
 const numbers: List<Text> = ["1", "2", "3", "4"]
@@ -90,6 +90,13 @@ test "an amount that isn't settled for the hours shown has the bound for those h
     The cost of 1,953.50 for all 4 hours might be cut, but not below 1,900.00 without more shortfall, surplus or missing reserve. A higher --effort searches longer.
 
     """)
+}
+
+test "a higher effort is advised if only the search for the hours shown was cut short" {
+  whole = Finding { ..troubled_day([4, 5, 60, 195_340]), cut_short: [] }
+  (work, advice) = each((0, " A higher --effort searches longer."), (1_000_000_000, ""))
+  expect render(Excerpt.of(whole, 3, work), numbers)
+    .contains("\nThe shortfall of 10 MWh might be cut, but not below 0 MWh.{advice}\n")
 }
 
 test "the sheet shows the hours out, and lists the notices after the orders" {

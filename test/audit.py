@@ -163,6 +163,8 @@ PROVISOS = {
     "missing reserve": " without more shortfall or surplus",
     "cost": " without more shortfall, surplus or missing reserve",
 }
+
+# A search that ends by itself with a gap gives no advice, but none of the stations here has one.
 SEARCH_LONGER = "A higher --effort searches longer"
 
 
