@@ -1,7 +1,7 @@
 # Notes
 
 ## Open questions
-- With `--until`, the ticket gives the closing lines the amounts in the hours shown. But the plan may accept a shortfall in those hours to avoid a larger one later, and calling that unavoidable would break rule 7. Such a line says "might be cut, but not below ...", and that a cut would add as much or more to the later hours. Is that the wording that you want?
+None.
 
 ## Rules that must always hold
 1. Each hour, output plus shortfall equals demand, in whole megawatts. Surplus is shown separately, and no hour has both.

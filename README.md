@@ -56,8 +56,12 @@ The forecast has `hour` and `demand_mw`, for any number of hours in a row. Name 
 (`06:00`), or by number (1, 2, 3), which also suits a day when the clocks change. The plan sees nothing
 past the last hour, so include the next morning if the evening's stops should allow for it.
 
+Two slips in any file can go unnoticed, so watch for them:
+- An unquoted `1,200` is two cells. If the row has a spare column for the `200`, it's read as 1 MW.
+- A file that's cut off inside its last figure is read as it stands, so a last demand of 300 can become 30.
+
 ## Outages, derates and must-run hours
-`--notices FILE` reads a third file, with a row for each notice:
+`--notices FILE` reads another file, with a row for each notice:
 
     unit,kind,from,to,mw
     Coal1,out,10:00,14:00,
@@ -115,7 +119,8 @@ that the other running units couldn't replace within an hour of the worst trip.
 
 The search is by branch and bound, and its work is limited, so the sheet's last lines say whether each
 of those is unavoidable or how much lower it might be. `--effort N` allows roughly N seconds for each
-one that's hard to settle, and is 10 by default. The same files and effort give the same sheet.
+one that's hard to settle, and is 10 by default. The same files and effort give the same sheet. A higher
+effort can give a worse plan, so compare the two sheets before you choose one.
 
 A line ends with "A higher --effort searches longer." only if the effort cut its search short. With very large
 figures, rounding can leave a gap even after a search that ran to its end, and then there's no such advice.
@@ -180,8 +185,12 @@ sheet.
 - Reading the files, printing the sheet, and the exit code. test/audit.py checks every figure but a
   "not below" against the input files alone, for up to 102 units over a week, and for 500 small stations
   with odd figures. The week and 200 of those are also run with notices.
-- That `--until` finds the right hour, leaves the search alone and prints just those hours. test/audit.py
+- That `--until` finds the right hour, leaves the search alone and ends the sheet there. test/audit.py
   compares the sheet with the whole one, for the week and for 200 more small stations.
+- That every short hour is listed, wherever the sheet ends. Only the amounts for each hour are proved.
+- That every row of every file counts or the input is refused, and that names which look the same are one
+  unit. The tests draw files with stray quotes, notices split among files, and disguised names.
+- That a higher effort is advised just where the work ran out.
 - That the search never stops on an error of its own, and that the sums for an accepted input can't
   overflow.
 - That memory stays in proportion to the input and the effort.
