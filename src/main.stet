@@ -14,10 +14,9 @@ import ./sheet
 
 // Decides which generating units run each hour, and prints the sheet for the next shift.
 data Options {
-  units: cli.File,     // a CSV file with a row for each unit
-  forecast: cli.File,  // a CSV file with a row for each hour
-  // a CSV file with a row for each outage, derate or must-run notice; repeat it for more files
-  notices: List<cli.File>,
+  units: cli.File,          // a CSV file with a row for each unit
+  forecast: cli.File,       // a CSV file with a row for each hour
+  notices: List<cli.File>,  // a CSV file with a row for each outage, derate or must-run notice
   // the last hour to show, as in 23:00 or 6:00+1; the whole forecast is still planned
   until: Text?,
   effort: Effort = 10,  // how long to search, roughly in seconds for each aim that's hard to settle
