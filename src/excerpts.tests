@@ -1,10 +1,8 @@
 import ./exhaustive { Cut }
 import ./notices { Notices }
 import ./plans { Station }
-import ./samples { nimble, notice, odd_station, schedule, with_notices }
+import ./samples { ample, nimble, notice, odd_station, schedule, with_notices }
 import ./units { Unit }
-
-const ample = 1_000_000_000
 
 fn excerpt_of(station: Station, end: Size, work: Int = ample) -> Excerpt {
   Excerpt.of(search.best_plan(station, work), end, work)

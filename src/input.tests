@@ -1,12 +1,10 @@
 import random
-
-const header = "name,min_mw,max_mw,ramp_mw,min_on,min_off,cost_per_mwh,cost_per_hour,"
-  + "hot_cost,hot_warm_up,cold_cost,cold_warm_up,cold_after,state,hours,output_mw\n"
+import ./samples { units_header }
 
 const row = "Coal 1,10,90,20,3,4,5.25,60,700,1,800,2,9,on,12,50\n"
 
 test "each column goes to its own field" {
-  expect read_fleet(header + row) == [
+  expect read_fleet(units_header + row) == [
     Unit {
       name: "Coal 1",
       min_output: 10,
@@ -22,12 +20,12 @@ test "each column goes to its own field" {
       state: :running(12, 50),
     },
   ]
-  expect read_fleet(header + row.replace("on,12,50", "off,7,0"))[0].state == :off(7)
-  expect read_fleet(header + row.replace("on,12,50", "ready_in,2,0"))[0].state == :warming(2)
+  expect read_fleet(units_header + row.replace("on,12,50", "off,7,0"))[0].state == :off(7)
+  expect read_fleet(units_header + row.replace("on,12,50", "ready_in,2,0"))[0].state == :warming(2)
 }
 
 fn fleet_problem(rows: Str, separator: Str = ",") -> Text {
-  _ = read_fleet(header.replace(",", separator) + rows) catch e { return e.message }
+  _ = read_fleet(units_header.replace(",", separator) + rows) catch e { return e.message }
   "accepted"
 }
 
@@ -59,13 +57,13 @@ test "a number that's out of range, or too fine, is refused with its column" {
 }
 
 test "a cost of 22.000 isn't read as 22" {
-  text = header + row.replace("800", "22.000")
+  text = units_header + row.replace("800", "22.000")
   expect read_fleet(text.replace(",", each("\t", ",", ";"))) fails Invalid { .. }
 }
 
 test "a figure with marked thousands is refused with its column" {
-  column = each(header.trim().split(',').list())
-  at = header.trim().split(',').list().find(column) else panic("it's from the header")
+  column = each(units_header.trim().split(',').list())
+  at = units_header.trim().split(',').list().find(column) else panic("it's from the header")
   if column is "name" | "state" { return }
 
   (separator, mark, last_digits) =
@@ -104,7 +102,7 @@ test "a missing, repeated or misspelled hour is refused" {
 }
 
 test "a damaged file is read or refused, and never panics" (position: u16, byte: u8) {
-  var bytes = copy (header + row).bytes
+  var bytes = copy (units_header + row).bytes
   bytes[Int(position) % bytes.size] = byte
   _ = read_fleet(bytes.utf8_lossy()) catch Invalid(_) { return }
 }
@@ -113,7 +111,7 @@ const notices_header = "unit,kind,from,to,mw\n"
 const night: List<Text> = ["23:00", "00:00+1", "01:00+1"]
 
 fn notices_in(text: Str, labels: [Text] = night) -> List<Notice> {
-  read_notices(text, read_fleet(header + row.replace("Coal 1", "Gas") + row), labels)
+  read_notices(text, read_fleet(units_header + row.replace("Coal 1", "Gas") + row), labels)
 }
 
 test "each kind of notice is read, in the file's order, with its empty hours filled in" {
@@ -196,7 +194,7 @@ type FileKind = units | forecast | notices
 // Row 0 is the header.
 fn FileKind.cells(self, at: Size) -> List<Text> {
   line: Text = match self {
-    :units => if at == 0 { header } else { row.replace("Coal 1", "Unit {at}") }
+    :units => if at == 0 { units_header } else { row.replace("Coal 1", "Unit {at}") }
     :forecast => if at == 0 { "hour,demand_mw" } else { "{at},50" }
     :notices => if at == 0 { notices_header } else { "Gas,max,,,{at}" }
   }
@@ -286,7 +284,7 @@ test "names are the same just when they look the same, for units and for notices
   var rng = random.new(seed)
   names = distinct_names.map(name => disguised(name, edit rng))
   rows = rows_named(names)
-  fleet = read_fleet(header + rows)
+  fleet = read_fleet(units_header + rows)
   expect fleet.map(unit => unit.name.trim()) == names.map(name => name.trim())
 
   for at, name in distinct_names {

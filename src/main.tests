@@ -1,24 +1,28 @@
 // These tests run the real main on a simulated machine.
 import random
 import server/scenarios { CommandResult, run_command, write_file }
-
-const header = "name,min_mw,max_mw,ramp_mw,min_on,min_off,cost_per_mwh,cost_per_hour,"
-  + "hot_cost,hot_warm_up,cold_cost,cold_warm_up,cold_after,state,hours,output_mw\n"
+import ./samples { units_header }
 
 const pair = "A,0,100,100,1,1,10,0,0,0,0,0,0,on,5,50\nB,0,100,100,1,1,20,5,0,0,0,0,0,on,5,0\n"
 
-fn with_files(units: Str, demand: [Int], scene: fn()) {
-  var forecast = "hour,demand_mw\n"
-  for at, megawatts in demand { forecast.add("{at + 1},{megawatts}\n") }
+// Runs the scene beside files named `units` and `forecast`, which have these rows under a header.
+fn with_files(units: Str, forecast: Str, scene: fn()) {
   scenarios.run(main, autostart: false, () => {
-    write_file("units", header + units)
-    write_file("forecast", forecast)
+    write_file("units", units_header + units)
+    write_file("forecast", "hour,demand_mw\n" + forecast)
     scene()
   })
 }
 
+// The rows of a forecast whose hours are numbered from 1.
+fn numbered(demand: [Int]) -> Text {
+  List.filled_by(demand.size, at => "{at + 1},{demand[at]}\n").join("")
+}
+
+fn write_notices(rows: Str) { write_file("notices", "unit,kind,from,to,mw\n" + rows) }
+
 test "a day that's covered exits with 0" with scenarios {
-  with_files(pair, [50, 80], () => {
+  with_files(pair, numbered([50, 80]), () => {
     result = run_command("units forecast")
     expect result.exit_code == 0 and result.stderr == ""
     expect result.stdout.contains("\n2         80  80  0      80      0        0     yes\n")
@@ -28,7 +32,7 @@ test "a day that's covered exits with 0" with scenarios {
 }
 
 test "an hour that isn't covered is listed, and exits with 1" with scenarios {
-  with_files(pair, [50, 201], () => {
+  with_files(pair, numbered([50, 201]), () => {
     result = run_command("units forecast")
     expect result.exit_code == 1
     expect result.stdout.contains("\nHours that aren't covered\n2  1 MW short\n")
@@ -38,7 +42,7 @@ test "an hour that isn't covered is listed, and exits with 1" with scenarios {
 
 test "a cost isn't called the least outright, if a surplus would make it less" with scenarios {
   // Running Cheap in place of B would be as secure, and cost 160.00, with a surplus of 10 MW.
-  with_files(pair + "Cheap,60,60,60,1,1,1,100,0,0,0,0,0,on,5,60\n", [50], () => {
+  with_files(pair + "Cheap,60,60,60,1,1,1,100,0,0,0,0,0,on,5,60\n", numbered([50]), () => {
     expect run_command("units forecast").stdout.lines().last()
       == "The cost of 505.00 is within 0.01% of the least possible"
         + " without more shortfall, surplus or missing reserve."
@@ -50,7 +54,7 @@ fn refusal(message: Str) -> CommandResult {
 }
 
 test "bad input names its file, prints no sheet and exits with 2" with scenarios {
-  with_files(pair + pair, [50], () => {
+  with_files(pair + pair, numbered([50]), () => {
     expect run_command("missing forecast") == refusal("missing: no such file or folder")
     expect run_command("units forecast")
       == refusal("units: line 4: an earlier unit has the same name")
@@ -60,15 +64,19 @@ test "bad input names its file, prints no sheet and exits with 2" with scenarios
 }
 
 test "costs that could overflow are refused" with scenarios {
-  with_files("A,0,1000000,1,1,1,1000000000,0,0,0,0,0,0,on,5,0\n", List.filled(100, 5), () => {
-    expect run_command("units forecast") == refusal("the costs are too large to add up")
-  })
+  with_files(
+    "A,0,1000000,1,1,1,1000000000,0,0,0,0,0,0,on,5,0\n",
+    numbered(List.filled(100, 5)),
+    () => {
+      expect run_command("units forecast") == refusal("the costs are too large to add up")
+    },
+  )
 }
 
 test "the dearest input that's accepted is priced to the cent" with scenarios {
   unit = "A,1000000,1000000,1,1,1,1000000000,0.01,0,0,0,0,0,on,5,1000000\n"
   hour_count = each(92, 93)
-  with_files(unit, List.filled(hour_count, 1_000_000), () => {
+  with_files(unit, numbered(List.filled(hour_count, 1_000_000)), () => {
     result = run_command("units forecast")
     if hour_count == 92 {
       expect result.stdout.contains("\nTotal cost        92,000,000,000,000,000.92\n")
@@ -78,25 +86,11 @@ test "the dearest input that's accepted is priced to the cent" with scenarios {
   })
 }
 
-fn with_forecast(units: Str, forecast: Str, scene: fn()) {
-  scenarios.run(main, autostart: false, () => {
-    write_file("units", header + units)
-    write_file("forecast", "hour,demand_mw\n" + forecast)
-    scene()
-  })
-}
-
-fn with_notices(units: Str, forecast: Str, rows: Str, scene: fn()) {
-  with_forecast(units, forecast, () => {
-    write_file("notices", "unit,kind,from,to,mw\n" + rows)
-    scene()
-  })
-}
-
 const noticed = "units forecast --notices notices"
 
 test "a file with no notices only adds a line to the sheet" with scenarios {
-  with_notices(pair, "1,50\n2,80\n", "", () => {
+  with_files(pair, "1,50\n2,80\n", () => {
+    write_notices("")
     plain = run_command("units forecast").stdout
     expect not plain.contains("Notices")
     expect run_command(noticed).stdout
@@ -105,7 +99,8 @@ test "a file with no notices only adds a line to the sheet" with scenarios {
 }
 
 test "a bad row is reported before notices that can't be kept" with scenarios {
-  with_notices(pair, "1,50\n", "A,run,,,101\nC,out,,,\n", () => {
+  with_files(pair, "1,50\n", () => {
+    write_notices("A,run,,,101\nC,out,,,\n")
     expect run_command(noticed) == refusal("notices: line 3: no unit has that name")
     expect run_command("units forecast --notices gone") == refusal("gone: no such file or folder")
   })
@@ -116,7 +111,8 @@ test "a unit comes down for an outage, and goes cold during it" with scenarios {
     + "Gas,5,40,40,1,1,50,30,100,0,100,0,0,on,5,5\n"
   forecast = "21:00,35\n22:00,35\n23:00,30\n00:00,25\n01:00,25\n02:00,25\n03:00,30\n04:00,35\n"
     + "05:00,38\n06:00,40\n"
-  with_notices(units, forecast, "Coal,out,23:00,01:00+1,\n", () => {
+  with_files(units, forecast, () => {
+    write_notices("Coal,out,23:00,01:00+1,\n")
     stdout = """
       Hourly sheet, in MW
       Hour     Demand  Coal  Gas  Output  Short  Surplus  Secure
@@ -169,56 +165,53 @@ test "a unit comes down for an outage, and goes cold during it" with scenarios {
 test "a max limits cover as well as output" with scenarios {
   units = "A,5,30,30,1,1,20,10,50,0,50,0,0,on,5,20\nB,5,30,30,1,1,30,10,50,0,50,0,0,on,5,5\n"
   forecast = "08:00,25\n09:00,25\n10:00,25\n11:00,25\n12:00,25\n"
-  with_notices(
-    units,
-    forecast,
-    "b,max,,,28\nB,max,9:00,10:00,22\nA,max,12:00,,15\nA,max,,,99\n",
-    () => {
-      stdout = """
-        Hourly sheet, in MW
-        Hour   Demand   A   B  Output  Short  Surplus  Secure
-        08:00      25  20   5      25      0        0     yes
-        09:00      25  20   5      25      0        0      NO
-        10:00      25  20   5      25      0        0      NO
-        11:00      25  20   5      25      0        0     yes
-        12:00      25  15  10      25      0        0      NO
+  with_files(units, forecast, () => {
+    write_notices("b,max,,,28\nB,max,9:00,10:00,22\nA,max,12:00,,15\nA,max,,,99\n")
+    stdout = """
+      Hourly sheet, in MW
+      Hour   Demand   A   B  Output  Short  Surplus  Secure
+      08:00      25  20   5      25      0        0     yes
+      09:00      25  20   5      25      0        0      NO
+      10:00      25  20   5      25      0        0      NO
+      11:00      25  20   5      25      0        0     yes
+      12:00      25  15  10      25      0        0      NO
 
-        Orders: none
+      Orders: none
 
-        Notices
-        B  08:00 to 12:00  at most 28 MW
-        B  09:00 to 10:00  at most 22 MW
-        A  12:00 to 12:00  at most 15 MW
-        A  08:00 to 12:00  at most 99 MW
+      Notices
+      B  08:00 to 12:00  at most 28 MW
+      B  09:00 to 10:00  at most 22 MW
+      A  12:00 to 12:00  at most 15 MW
+      A  08:00 to 12:00  at most 99 MW
 
-        Hours that aren't covered: none
+      Hours that aren't covered: none
 
-        Hours with a surplus: none
+      Hours with a surplus: none
 
-        Hours that aren't secure
-        09:00  a trip could lose 20 MW, and the other units can add 17
-        10:00  a trip could lose 20 MW, and the other units can add 17
-        12:00  a trip could lose 10 MW, and the other units can add 0
+      Hours that aren't secure
+      09:00  a trip could lose 20 MW, and the other units can add 17
+      10:00  a trip could lose 20 MW, and the other units can add 17
+      12:00  a trip could lose 10 MW, and the other units can add 0
 
-        Fuel for output   2,800.00
-        Hours of running    100.00
-        Starts                0.00
-        Total cost        2,900.00
+      Fuel for output   2,800.00
+      Hours of running    100.00
+      Starts                0.00
+      Total cost        2,900.00
 
-        The missing reserve of 16 MWh is unavoidable without more shortfall or surplus.
-        The cost of 2,900.00 is within 0.01% of the least possible without more shortfall, surplus or missing reserve.
+      The missing reserve of 16 MWh is unavoidable without more shortfall or surplus.
+      The cost of 2,900.00 is within 0.01% of the least possible without more shortfall, surplus or missing reserve.
 
-        """
-      expect run_command(noticed) == CommandResult { exit_code: 0, stdout }
-    },
-  )
+      """
+    expect run_command(noticed) == CommandResult { exit_code: 0, stdout }
+  })
 }
 
 test "a unit is started and raised in time for a run, even into a surplus" with scenarios {
   units = "Hydro,0,30,30,1,1,5,10,20,0,20,0,0,on,9,20\n"
     + "Steam,10,30,10,3,2,40,60,300,1,600,2,4,off,10,0\n"
   forecast = "1,20\n2,20\n3,20\n4,24\n5,22\n6,28\n7,20\n"
-  with_notices(units, forecast, "Steam,run,5,5,25\nHydro,run,,,\n", () => {
+  with_files(units, forecast, () => {
+    write_notices("Steam,run,5,5,25\nHydro,run,,,\n")
     stdout = """
       Hourly sheet, in MW
       Hour  Demand  Hydro  Steam  Output  Short  Surplus  Secure
@@ -264,7 +257,8 @@ test "a unit isn't started if its minimum time on would run into an outage" with
   units = "Base,10,30,30,1,1,20,40,100,0,100,0,0,on,8,25\n"
     + "Mid,10,20,20,3,1,45,30,150,1,150,1,0,off,6,0\n"
   forecast = "1,25\n2,38\n3,36\n4,28\n5,27\n6,40\n7,42\n8,29\n"
-  with_notices(units, forecast, "Mid,out,4,4,\n", () => {
+  with_files(units, forecast, () => {
+    write_notices("Mid,out,4,4,\n")
     stdout = """
       Hourly sheet, in MW
       Hour  Demand  Base   Mid  Output  Short  Surplus  Secure
@@ -317,7 +311,8 @@ test "a unit warms up under a max that's below its minimum" with scenarios {
   units = "Base,10,40,40,1,1,20,40,100,0,100,0,0,on,8,25\n"
     + "Mid,10,30,30,1,1,45,30,150,1,400,2,5,on,6,10\n"
   forecast = "1,28\n2,28\n3,28\n4,45\n5,30\n"
-  with_notices(units, forecast, "Mid,max,2,3,9\n", () => {
+  with_files(units, forecast, () => {
+    write_notices("Mid,max,2,3,9\n")
     stdout = """
       Hourly sheet, in MW
       Hour  Demand  Base   Mid  Output  Short  Surplus  Secure
@@ -360,7 +355,8 @@ test "an outage that a unit can't come down for is refused" with scenarios {
   units = "Coal,80,200,50,8,6,24,900,9000,2,22000,6,12,on,60,200\n"
     + "Gas,40,160,100,4,2,41,600,5000,1,8000,3,8,on,9,50\n"
   forecast = "06:00,250\n07:00,250\n08:00,250\n09:00,250\n10:00,250\n11:00,250\n"
-  with_notices(units, forecast, "Coal,out,08:00,10:00,\n", () => {
+  with_files(units, forecast, () => {
+    write_notices("Coal,out,08:00,10:00,\n")
     expect run_command(noticed) == refusal(
       "notices: Coal can't keep its notices: whatever it does, it breaks one by hour 08:00"
     )
@@ -371,7 +367,8 @@ test "a run that a unit can't be warm for, after an outage, is refused" with sce
   units = "Coal,80,200,50,8,6,24,900,9000,2,22000,6,12,on,60,200\n"
     + "Turbine,40,160,100,4,2,41,600,5000,1,8000,3,8,off,6,0\n"
   forecast = "1,200\n2,200\n3,200\n4,200\n5,200\n6,200\n7,200\n8,200\n"
-  with_notices(units, forecast, "Turbine,out,1,2,\nTurbine,run,5,8,\n", () => {
+  with_files(units, forecast, () => {
+    write_notices("Turbine,out,1,2,\nTurbine,run,5,8,\n")
     expect run_command(noticed) == refusal(
       "notices: Turbine can't keep its notices: whatever it does, it breaks one by hour 5"
     )
@@ -381,7 +378,8 @@ test "a run that a unit can't be warm for, after an outage, is refused" with sce
 test "an hour after midnight needs its day" with scenarios {
   units = "A,5,30,30,1,1,20,10,50,0,50,0,0,on,5,20\nB,5,30,30,1,1,30,10,50,0,50,0,0,on,5,5\n"
   forecast = "22:00,25\n23:00,25\n00:00,25\n01:00,25\n"
-  with_notices(units, forecast, "A,max,22:00,23:00,20\nB,out,00:00,01:00,\n", () => {
+  with_files(units, forecast, () => {
+    write_notices("A,max,22:00,23:00,20\nB,out,00:00,01:00,\n")
     expect run_command(noticed)
       == refusal("notices: line 3: from has to be one of the forecast's hours, 22:00 to 01:00+1")
   })
@@ -395,7 +393,7 @@ const evening = "21:00,40\n22:00,28\n23:00,25\n00:00,24\n01:00,26\n02:00,42\n"
 
 test "--until ends the sheet and its total, and the evening still allows for the morning"
     with scenarios {
-  with_forecast(evening_units, evening, () => {
+  with_files(evening_units, evening, () => {
     stdout = """
       Hourly sheet, in MW
       Hour   Demand  Coal  Gas  Oil  Output  Short  Surplus  Secure
@@ -428,7 +426,7 @@ test "a start that's ordered in the hours shown is charged, though its power com
   units = "Coal,10,30,15,3,2,20,40,200,2,400,3,6,off,3,0\n"
     + "Gas,2,25,25,1,1,50,10,30,0,30,0,0,on,5,20\n"
   forecast = "22:00,20\n23:00,20\n00:00,22\n01:00,35\n02:00,45\n03:00,48\n"
-  with_forecast(units, forecast, () => {
+  with_files(units, forecast, () => {
     stdout = """
       Hourly sheet, in MW
       Hour   Demand  Coal  Gas  Output  Short  Surplus  Secure
@@ -462,7 +460,7 @@ test "a start that's ordered in the hours shown is charged, though its power com
 test "a shortfall after the last hour shown is listed apart, and exits with 0" with scenarios {
   units = "A,2,20,20,1,1,20,10,50,0,50,0,0,on,5,12\n" + "B,2,18,18,1,1,30,10,50,0,50,0,0,on,5,2\n"
   forecast = "1,15\n2,18\n3,16\n4,47\n5,14\n"
-  with_forecast(units, forecast, () => {
+  with_files(units, forecast, () => {
     stdout = """
       Hourly sheet, in MW
       Hour  Demand   A  B  Output  Short  Surplus  Secure
@@ -496,7 +494,7 @@ test "a shortfall after the last hour shown is listed apart, and exits with 0" w
 test "a shortfall in the hours shown has its own amount, and exits with 1" with scenarios {
   units = "A,2,20,20,1,1,20,10,50,0,50,0,0,on,5,12\n" + "B,2,16,16,1,1,30,10,50,0,50,0,0,on,5,2\n"
   forecast = "23:00,15\n00:00,41\n01:00,14\n02:00,45\n03:00,12\n"
-  with_forecast(units, forecast, () => {
+  with_files(units, forecast, () => {
     stdout = """
       Hourly sheet, in MW
       Hour     Demand   A   B  Output  Short  Surplus  Secure
@@ -535,7 +533,8 @@ test "notices after the last hour shown are kept and listed" with scenarios {
   units = "Coal,10,40,10,3,1,20,50,200,1,500,2,3,on,20,30\n"
     + "Gas,5,40,40,1,1,50,30,100,0,100,0,0,on,5,5\n"
   forecast = "06:00,28\n07:00,19\n08:00,30\n09:00,25\n10:00,25\n"
-  with_notices(units, forecast, "Coal,out,08:00,10:00,\nGas,max,07:00,09:00,36\n", () => {
+  with_files(units, forecast, () => {
+    write_notices("Coal,out,08:00,10:00,\nGas,max,07:00,09:00,36\n")
     stdout = """
       Hourly sheet, in MW
       Hour   Demand  Coal  Gas  Output  Short  Surplus  Secure
@@ -570,7 +569,7 @@ test "notices after the last hour shown are kept and listed" with scenarios {
 test "a surplus and a missing reserve have their amounts in the hours shown" with scenarios {
   units = "Coal,10,40,10,3,1,20,50,200,1,500,2,3,on,20,40\n"
   forecast = "1,22\n2,14\n3,25\n4,30\n"
-  with_forecast(units, forecast, () => {
+  with_files(units, forecast, () => {
     stdout = """
       Hourly sheet, in MW
       Hour  Demand  Coal  Output  Short  Surplus  Secure
@@ -601,7 +600,7 @@ test "a surplus and a missing reserve have their amounts in the hours shown" wit
 }
 
 test "--until the forecast's last hour gives the whole sheet" with scenarios {
-  with_forecast(evening_units, evening, () => {
+  with_files(evening_units, evening, () => {
     stdout = """
       Hourly sheet, in MW
       Hour     Demand  Coal  Gas  Oil  Output  Short  Surplus  Secure
@@ -635,7 +634,7 @@ test "--until the forecast's last hour gives the whole sheet" with scenarios {
 
 test "an --until that isn't in the forecast is refused" with scenarios {
   hour = each("02:00", "20:00", "03:00+1", "24:00", "23", "")
-  with_forecast(evening_units, evening, () => {
+  with_files(evening_units, evening, () => {
     expect run_command("units forecast --until={hour}")
       == refusal("--until has to be one of the forecast's hours, 21:00 to 02:00+1")
   })
@@ -644,7 +643,8 @@ test "an --until that isn't in the forecast is refused" with scenarios {
 test "a shortfall that only saves a larger one later isn't called unavoidable" with scenarios {
   // Coal could run in hours 1 and 2, but would then have to stay off in hours 4 and 5.
   units = "Coal,10,30,30,1,3,20,10,50,0,50,0,0,on,5,10\n"
-  with_notices(units, "1,10\n2,10\n3,0\n4,30\n5,30\n", "Coal,out,3,3,\n", () => {
+  with_files(units, "1,10\n2,10\n3,0\n4,30\n5,30\n", () => {
+    write_notices("Coal,out,3,3,\n")
     expect run_command(noticed).stdout.contains("\nThe shortfall of 20 MWh is unavoidable.\n")
     result = run_command("{noticed} --until 2")
     expect result.exit_code == 1
@@ -661,7 +661,7 @@ test "a shortfall that only saves a larger one later isn't called unavoidable" w
 test "a surplus that could be put off to a later hour isn't called unavoidable" with scenarios {
   // A could stop in hour 1, but B would then have to run in hour 2, and give 10 MW too much there.
   units = "A,10,10,30,1,2,20,10,50,0,50,0,0,on,5,10\nB,20,30,30,1,1,20,10,50,0,50,0,0,on,5,20\n"
-  with_files(units, [20, 10, 10], () => {
+  with_files(units, numbered([20, 10, 10]), () => {
     expect run_command("units forecast --until 1").stdout.contains(
       "\nThe surplus of 10 MWh might be cut, but not below 0 MWh without more shortfall."
         + " Any cut would add as much or more to the later hours.\n"
@@ -673,7 +673,7 @@ const night_units = evening_units.replace("Gas", "Gas 1")
 const night = "22:00,28\n23:00,25\n00:00,24\n01:00,26\n"
 
 test "every file of notices counts, and has its own header and separator" with scenarios {
-  with_forecast(night_units, night, () => {
+  with_files(night_units, night, () => {
     write_file(
       "outages",
       "unit,kind,from,to,mw,remark\nCoal,out,00:00+1,01:00+1,,\"leak, 6\"\" pipe\"\n",
@@ -718,7 +718,8 @@ test "every file of notices counts, and has its own header and separator" with s
 
 test "the first file of notices that's missing or bad is refused, before any that can't be kept"
     with scenarios {
-  with_notices(night_units, night, "Coal,run,,,31\n", () => {
+  with_files(night_units, night, () => {
+    write_notices("Coal,run,,,31\n")
     write_file("bad", "unit,kind,from,to,mw\nWind,out,,,\n")
     (missing, bad) = ("gone: no such file or folder", "bad: line 2: no unit has that name")
     expect run_command("units forecast --notices gone --notices notices") == refusal(missing)
@@ -728,7 +729,8 @@ test "the first file of notices that's missing or bad is refused, before any tha
 }
 
 test "notices that clash are refused, though each file could be kept alone" with scenarios {
-  with_notices(night_units, night, "Coal,out,00:00+1,01:00+1,\n", () => {
+  with_files(night_units, night, () => {
+    write_notices("Coal,out,00:00+1,01:00+1,\n")
     write_file("runs", "unit,kind,from,to,mw\nCoal,run,01:00+1,01:00+1,\n")
     expect run_command("{noticed} --notices runs") == refusal(
       "notices, runs: Coal can't keep its notices: whatever it does, it breaks one by hour 01:00+1"
@@ -753,7 +755,7 @@ fn notices_file(rows: [List<Text>], edit rng: random.Rng) -> Text {
 test "however notices are split among files, each row counts as if they were one" (seed: u32)
     with scenarios {
   var rng = random.new(seed), rows = List<List<Text>>(), command = "units forecast"
-  with_forecast(night_units, night, () => {
+  with_files(night_units, night, () => {
     for file in 0..rng.between(1, 4) {
       own_rows = List.filled_by(rng.below(3), _ => odd_notice(edit rng))
       write_file("part{file}", notices_file(own_rows, edit rng))
@@ -777,7 +779,7 @@ test "however notices are split among files, each row counts as if they were one
 }
 
 test "ditto marks that would swallow a notice are refused" with scenarios {
-  with_forecast(night_units, night, () => {
+  with_files(night_units, night, () => {
     write_file(
       "notices",
       "unit,kind,from,to,mw,remark\nGas 1,max,,,20,cooling water\n"
@@ -788,7 +790,7 @@ test "ditto marks that would swallow a notice are refused" with scenarios {
 }
 
 test "ditto marks that would swallow the forecast's last hour are refused" with scenarios {
-  with_forecast(night_units, night, () => {
+  with_files(night_units, night, () => {
     write_file("forecast", "hour,demand_mw,note\n1,25,\n2,25,mild\n3,25,\"\n4,90,\"\n")
     expect run_command("units forecast")
       == refusal("forecast: line 4: a quoted cell holds a line break")
@@ -798,7 +800,8 @@ test "ditto marks that would swallow the forecast's last hour are refused" with 
 test "each hour that an outage leaves short is listed, though the sheet ends before it"
     with scenarios {
   forecast = "22:00,28\n23:00,25\n00:00,50\n01:00,40\n02:00,52\n"
-  with_notices(night_units, forecast, "Coal,out,00:00+1,,\n", () => {
+  with_files(night_units, forecast, () => {
+    write_notices("Coal,out,00:00+1,,\n")
     stdout = """
       Hourly sheet, in MW
       Hour   Demand  Coal  Gas 1  Oil  Output  Short  Surplus  Secure
@@ -833,7 +836,7 @@ test "each hour that an outage leaves short is listed, though the sheet ends bef
 }
 
 test "the later hours that are short are lined up for their own rows" with scenarios {
-  with_files(pair, [201, 50, 50, 50, 50, 50, 50, 50, 500, 210], () => {
+  with_files(pair, numbered([201, 50, 50, 50, 50, 50, 50, 50, 500, 210]), () => {
     expect run_command("units forecast --until 1").stdout.contains(
       "\nHours that aren't covered\n1  1 MW short\n"
         + "\nLater hours that aren't covered\n9   300 MW short\n10  10 MW short\n"
@@ -843,7 +846,7 @@ test "the later hours that are short are lined up for their own rows" with scena
 }
 
 test "a unit that's repeated with a no-break space in its name is refused" with scenarios {
-  with_forecast(night_units + "Gas\u{a0}1,2,30,30,1,1,40,10,20,0,20,0,0,on,5,2\n", night, () => {
+  with_files(night_units + "Gas\u{a0}1,2,30,30,1,1,40,10,20,0,20,0,0,on,5,2\n", night, () => {
     expect run_command("units forecast")
       == refusal("units: line 5: an earlier unit has the same name")
   })
@@ -851,7 +854,8 @@ test "a unit that's repeated with a no-break space in its name is refused" with 
 
 test "a notice finds its unit, whatever can't be seen in the name" with scenarios {
   rows = "gas\u{a0} 1,max,,,20\nCo\u{200b}al,max,23:00,00:00+1,18\n"
-  with_notices(night_units, night, rows, () => {
+  with_files(night_units, night, () => {
+    write_notices(rows)
     stdout = """
       Hourly sheet, in MW
       Hour     Demand  Coal  Gas 1  Oil  Output  Short  Surplus  Secure
@@ -886,7 +890,8 @@ test "a notice finds its unit, whatever can't be seen in the name" with scenario
 
 test "a notice's hour has to be one of the forecast's, though the sheet ends sooner"
     with scenarios {
-  with_notices(pair, "1,50\n2,50\n3,50\n4,50\n", "A,out,9,9,\n", () => {
+  with_files(pair, "1,50\n2,50\n3,50\n4,50\n", () => {
+    write_notices("A,out,9,9,\n")
     expect run_command("{noticed} --until 2")
       == refusal("notices: line 2: from has to be one of the forecast's hours, 1 to 4")
   })
@@ -895,7 +900,8 @@ test "a notice's hour has to be one of the forecast's, though the sheet ends soo
 test "any hour that's refused is told the same range, wherever the sheet ends" with scenarios {
   until = each("", "--until 22:00", "--until 0:00+1", "--until 1:00+1")
   (column, row) = each(("from", "Oil,max,9:00,,9"), ("to", "Oil,max,,9:00,9"))
-  with_notices(night_units, night, row, () => {
+  with_files(night_units, night, () => {
+    write_notices(row)
     rule = run_command("units forecast --until 9:00").stderr.trim_prefix("generators: --until ")
     expect run_command("{noticed} {until}") == refusal("notices: line 2: {column} {rule.trim()}")
   })
@@ -906,7 +912,7 @@ test "a higher effort isn't advised for a search that ended by itself" with scen
   units = "U0,184345,184346,300000,0,2,0,0,0,0,0,0,0,ready_in,0,0\n"
     + "U1,173943,173947,2,0,2,0,0,0,1,0,1,3,on,0,173943\n"
     + "U2,132029,132031,1,3,2,0,0,0,1,0,1,4,off,2,0\n"
-  with_files(units, [358295, 305977, 305970, 358295, 132027, 173949, 3, 305974], () => {
+  with_files(units, numbered([358295, 305977, 305970, 358295, 132027, 173949, 3, 305974]), () => {
     expect run_command("units forecast --effort {each(1, 1_000_000)}").stdout.lines().last()
       == "The missing reserve of 1,401,629 MWh might be cut, but not below 1,401,626 MWh"
         + " without more shortfall or surplus."

@@ -5,6 +5,12 @@ import ./outlooks
 import ./plans { Plan, Station }
 import ./units { Activity, Start, State, Unit }
 
+pub const units_header = "name,min_mw,max_mw,ramp_mw,min_on,min_off,cost_per_mwh,cost_per_hour,"
+  + "hot_cost,hot_warm_up,cold_cost,cold_warm_up,cold_after,state,hours,output_mw\n"
+
+// Enough work to settle every aim of a small station.
+pub const ample = 1_000_000_000
+
 // A unit that's off, and that nothing but its maximum holds back.
 pub fn nimble() -> Unit {
   Unit {

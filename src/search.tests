@@ -1,8 +1,6 @@
 import ./exhaustive
-import ./samples { nimble, odd_station, schedule, with_notices }
+import ./samples { ample, nimble, odd_station, schedule, with_notices }
 import ./units { Start, Unit }
-
-const ample = 1_000_000_000
 
 fn best_schedules(fleet: List<Unit>, demand: List<units.Megawatts>) -> List<List<units.Activity>> {
   best_plan(Station { fleet, demand }, ample).plan.schedules

@@ -1,5 +1,5 @@
 import ./notices { Notice, Notices }
-import ./samples { nimble, notice, odd_station, random_plan, schedule }
+import ./samples { ample, nimble, notice, odd_station, random_plan, schedule }
 import ./search { Finding }
 import ./units { Start }
 
@@ -94,7 +94,7 @@ test "an amount that isn't settled for the hours shown has the bound for those h
 
 test "a higher effort is advised if only the search for the hours shown was cut short" {
   whole = Finding { ..troubled_day([4, 5, 60, 195_340]), cut_short: [] }
-  (work, advice) = each((0, " A higher --effort searches longer."), (1_000_000_000, ""))
+  (work, advice) = each((0, " A higher --effort searches longer."), (ample, ""))
   expect render(Excerpt.of(whole, 3, work), numbers)
     .contains("\nThe shortfall of 10 MWh might be cut, but not below 0 MWh.{advice}\n")
 }

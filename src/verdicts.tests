@@ -4,7 +4,7 @@ import ./excerpts { Excerpt }
 import ./exhaustive { Cut }
 import ./known_best
 import ./plans { Aim, Plan, Station }
-import ./samples { day_station, narrow_station, odd_station, random_plan, with_notices }
+import ./samples { ample, day_station, narrow_station, odd_station, random_plan, with_notices }
 import ./search { Finding }
 import ./sheet
 import ./units
@@ -82,7 +82,7 @@ test "a search that's cut short tells the truth of five fast units" {
 }
 
 fn expect_settled_truly(station: Station) {
-  finding = search.best_plan(station, 1_000_000_000)
+  finding = search.best_plan(station, ample)
   expect Aim.all.all(aim => finding.is_settled(aim))
   expect_true_verdicts(finding, known_best.best_score(station))
 }
@@ -172,8 +172,8 @@ test "a verdict is true of any plan that meets its own conditions" (seed: u32, w
 test "a verdict on the first hours is true of any plan that meets its conditions" (seed: u32) {
   set_time_limit(120s)
   (station, end) = (odd_station(seed, 2, 4), 1 + seed % 3)
-  finding = search.best_plan(station, 1_000_000_000)
-  (plan, text) = (finding.plan, sheet_until(finding, end, 1_000_000_000))
+  finding = search.best_plan(station, ample)
+  (plan, text) = (finding.plan, sheet_until(finding, end, ample))
   for rival in List.filled_by(100, at => random_plan(station, at)) {
     for aim in excerpts.megawatt_aims {
       line = line_about(text, aim) else continue
