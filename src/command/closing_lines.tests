@@ -1,6 +1,37 @@
 // What the sheet's last lines say of how much better a plan could be.
-import server/scenarios { run_command }
+import server/scenarios { CommandResult, run_command }
 import /src/main { noticed, numbered, pair, with_files, write_notices }
+
+test "a plan that's secure and costs nothing has no closing line" with scenarios {
+  units = "Gas,5,30,30,1,1,40,10,20,0,20,0,0,off,3,0\n"
+  with_files(units, "1,0\n2,0\n", () => {
+    write_notices("")
+    stdout = """
+      Hourly sheet, in MW
+      Hour  Demand  Gas  Output  Short  Surplus  Secure
+      1          0    -       0      0        0     yes
+      2          0    -       0      0        0     yes
+
+      Orders: none
+
+      Notices: none
+
+      Hours that aren't covered: none
+
+      Hours with a surplus: none
+
+      Hours that aren't secure: none
+
+      Fuel for output   0.00
+      Hours of running  0.00
+      Starts            0.00
+      Total cost        0.00
+
+
+      """
+    expect run_command(noticed) == CommandResult { exit_code: 0, stdout }
+  })
+}
 
 test "a cost isn't called the least outright, if a surplus would make it less" with scenarios {
   // Running Cheap in place of B would be as secure, and cost 160.00, with a surplus of 10 MW.
@@ -26,6 +57,45 @@ test "a shortfall that only saves a larger one later isn't called unavoidable" w
       The cost of 1,270.00 for all 5 hours is within 0.01% of the least possible without more shortfall, surplus or missing reserve.
 
       """)
+  })
+}
+
+test "hours that are given up for later ones are short, and might be cut" with scenarios {
+  units = "Coal,10,30,30,1,3,20,10,50,0,50,0,0,on,5,10\n"
+  with_files(units, "1,12\n2,11\n3,0\n4,28\n5,30\n", () => {
+    write_notices("Coal,out,3,3,\n")
+    stdout = """
+      Hourly sheet, in MW
+      Hour  Demand  Coal  Output  Short  Surplus  Secure
+      1         12     -       0     12        0      NO
+      2         11     -       0     11        0      NO
+
+      Orders
+      1  Coal  stop
+
+      Notices
+      Coal  3 to 3  out
+
+      Hours that aren't covered
+      1  12 MW short
+      2  11 MW short
+
+      Hours with a surplus: none
+
+      Hours that aren't secure
+      1  demand isn't met
+      2  demand isn't met
+
+      Fuel for output   0.00
+      Hours of running  0.00
+      Starts            0.00
+      Total cost        0.00
+
+      The shortfall of 23 MWh might be cut, but not below 0 MWh. Any cut would add as much or more to the later hours.
+      The cost of 1,230.00 for all 5 hours is within 0.01% of the least possible without more shortfall, surplus or missing reserve.
+
+      """
+    expect run_command("{noticed} --until 2") == CommandResult { exit_code: 1, stdout }
   })
 }
 

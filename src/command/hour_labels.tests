@@ -14,6 +14,15 @@ test "an hour after midnight needs its day" with scenarios {
   })
 }
 
+test "a notice can't call midnight 24:00" with scenarios {
+  units = "A,5,30,30,1,1,20,10,50,0,50,0,0,on,5,20\nB,5,30,30,1,1,30,10,50,0,50,0,0,on,5,5\n"
+  with_files(units, "22:00,25\n23:00,25\n00:00,25\n01:00,25\n", () => {
+    write_notices("A,max,23:00,24:00,20\n")
+    expect run_command("{noticed} --until 23:00")
+      == refusal("notices: line 2: to has to be one of the forecast's hours, 22:00 to 01:00+1")
+  })
+}
+
 test "a notice's hour has to be one of the forecast's, though the sheet ends sooner"
     with scenarios {
   with_files(pair, "1,50\n2,50\n3,50\n4,50\n", () => {
@@ -28,6 +37,14 @@ test "an --until that isn't in the forecast is refused" with scenarios {
   with_files(evening_units, evening, () => {
     expect run_command("units forecast --until={hour}")
       == refusal("--until has to be one of the forecast's hours, 21:00 to 02:00+1")
+  })
+}
+
+test "an empty --until is refused before the notices are read" with scenarios {
+  units = "A,5,30,30,1,1,20,10,50,0,50,0,0,on,5,20\nB,5,30,30,1,1,30,10,50,0,50,0,0,on,5,5\n"
+  with_files(units, "22:00,25\n23:00,25\n00:00,25\n01:00,25\n", () => {
+    expect run_command("units forecast --notices missing --until=")
+      == refusal("--until has to be one of the forecast's hours, 22:00 to 01:00+1")
   })
 }
 

@@ -1,6 +1,52 @@
-// How the files are read: their rows, the units' names and the largest prices.
+// How the files are read: their rows and hours, the units' names and the largest prices.
 import server/scenarios { CommandResult, run_command, write_file }
 import /src/main { night, night_units, noticed, numbered, refusal, with_files, write_notices }
+
+test "a spreadsheet's forecast is planned, with 24:00 for its midnight" with scenarios {
+  units = "A,2,20,5,1,1,20,10,50,0,50,0,0,on,5,2\nB,2,20,5,1,1,30,10,50,0,50,0,0,on,5,2\n"
+  with_files(units, "", () => {
+    write_file(
+      "forecast",
+      "\u{feff}Demand_MW; Note; Hour\r\n4; mild; 23:00\r\n;;\r\n15;; 24:00\r\n14;\"fog; frost\"; 1:00\r\n",
+    )
+    stdout = """
+      Hourly sheet, in MW
+      Hour     Demand  A  B  Output  Short  Surplus  Secure
+      23:00         4  3  2       4      0        1     yes
+      00:00+1      15  8  7      15      0        0      NO
+      01:00+1      14  7  7      14      0        0      NO
+
+      Orders: none
+
+      Hours that aren't covered: none
+
+      Hours with a surplus
+      23:00  1 MW over demand
+
+      Hours that aren't secure
+      00:00+1  a trip could lose 8 MW, and the other units can add 5
+      01:00+1  a trip could lose 7 MW, and the other units can add 5
+
+      Fuel for output   840.00
+      Hours of running   60.00
+      Starts              0.00
+      Total cost        900.00
+
+      The surplus of 1 MWh is unavoidable without more shortfall.
+      The missing reserve of 5 MWh is unavoidable without more shortfall or surplus.
+      The cost of 900.00 is within 0.01% of the least possible without more shortfall, surplus or missing reserve.
+
+      """
+    expect run_command("units forecast") == CommandResult { exit_code: 0, stdout }
+  })
+}
+
+test "a forecast that skips midnight is refused" with scenarios {
+  units = "A,5,30,30,1,1,20,10,50,0,50,0,0,on,5,20\nB,5,30,30,1,1,30,10,50,0,50,0,0,on,5,5\n"
+  with_files(units, "22:00,25\n23:00,25\n01:00,25\n", () => {
+    expect run_command("units forecast") == refusal("forecast: line 4: expected hour 00:00 next")
+  })
+}
 
 test "ditto marks that would swallow a notice are refused" with scenarios {
   with_files(night_units, night, () => {
