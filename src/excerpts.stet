@@ -4,30 +4,32 @@
 // a larger one later. The whole plan's bounds say nothing of them, and they need their own.
 import ./model { Model }
 import ./plans { Aim, Plan }
-import ./search { Ending, Finding }
-import ./solver/branching { Limits }
+import ./search { Finding }
+import ./solver/branching { Ending, Limits }
 import ./solver/programs { Program }
 
 // The cost is only ever judged for the whole forecast.
 pub const megawatt_aims: List<Aim> = [:shortfall, :surplus, :missing_reserve]
 
-// The hours before `end`. `bounds` has a figure for each of `megawatt_aims`. No plan has less of
-// that aim in these hours, unless it has more of an earlier one over the whole forecast.
-// `cut_short` has the aims whose work ran out in the search for those figures.
-pub data Excerpt { whole: Finding, end: Size, bounds: List<Int>, cut_short: List<Aim> = [] }
+// The hours before `end`. `endings` has one for each aim. No plan has less of that aim in these
+// hours than its bound, unless it has more of an earlier one over the whole forecast. The cost's is
+// the whole plan's own.
+pub data Excerpt { whole: Finding, end: Size, endings: List<Ending> }
 
 // `work` is what each aim may use, as in the search for the plan.
 pub fn Excerpt.of(take whole: Finding, end: Size, work: Int) -> Excerpt {
   require end <= whole.plan.station.demand.size
   claim result.whole == old whole and result.end == end
 
-  if end == whole.plan.station.demand.size {
-    return Excerpt { bounds: megawatt_aims.map(aim => whole.bounds[Int(aim)]), whole, end }
-  }
+  endings = Aim.all.map(aim => ending_before(whole, aim, end, work))
+  Excerpt { whole, end, endings }
+}
 
-  endings = megawatt_aims.map(aim => search_before(whole.plan, aim, end, work))
-  cut_short = megawatt_aims.filter(aim => not endings[Int(aim)].is_finished)
-  Excerpt { whole, end, bounds: endings.map(ending => ending.bound), cut_short }
+// It's finished only if more work would be of no use, either to the plan or to these hours' bound.
+fn ending_before(whole: Finding, aim: Aim, end: Size, work: Int) -> Ending {
+  if aim is :cost or end == whole.plan.station.demand.size { return whole.ending(aim) }
+  own = search_before(whole.plan, aim, end, work)
+  Ending { ..own, is_finished: own.is_finished and whole.ending(aim).is_finished }
 }
 
 // Any plan that this finds is dropped, since the sheet has to be the start of the whole one.
@@ -36,20 +38,17 @@ fn search_before(plan: Plan, aim: Aim, end: Size, work: Int) -> Ending {
   model = Model.of(plan)
   program = Program { ..model.program_for(aim), objective: model.amount_before(aim, end) }
   answer = branching.minimize(program, model.values, Limits { work })
-  Ending { bound: answer.bound, is_finished: answer.is_finished }
+  answer.ending
 }
 
-// Whether more work would be used on this aim, for the plan or for these hours' bound.
-pub fn Excerpt.was_cut_short(self, aim: Aim) -> Bool {
-  @whole.cut_short.has(aim) or @cut_short.has(aim)
-}
+pub fn Excerpt.ending(self, aim: Aim) -> Ending { @endings[Int(aim)] }
 
 pub fn Excerpt.amount(self, aim: Aim) -> Int { @whole.plan.amount_before(aim, @end) }
 
 // Whether the search has shown that no plan has less of this aim in these hours.
 pub fn Excerpt.is_settled(self, aim: Aim) -> Bool {
   require megawatt_aims.has(aim)
-  claim result == (@whole.plan.amount_before(aim, @end) <= @bounds[Int(aim)])
+  claim result == (@whole.plan.amount_before(aim, @end) <= @endings[Int(aim)].bound)
 
-  @amount(aim) <= @bounds[Int(aim)]
+  @amount(aim) <= @ending(aim).bound
 }

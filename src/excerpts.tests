@@ -1,7 +1,7 @@
 import ./exhaustive { Cut }
 import ./notices { Notices }
 import ./plans { Station }
-import ./samples { ample, nimble, notice, odd_station, schedule, with_notices }
+import ./samples { ample, endings_at, nimble, notice, odd_station, schedule, with_notices }
 import ./units { Unit }
 
 fn excerpt_of(station: Station, end: Size, work: Int = ample) -> Excerpt {
@@ -31,7 +31,8 @@ test "the bounds for a small station's first hours are the least there are" (see
   set_time_limit(120s)
   station = with_notices(odd_station(seed, 1 + seed % 3, 6), seed % 7, seed)
   end = 1 + seed % 5
-  expect excerpt_of(station, end).bounds == least_before(station, end)
+  excerpt = excerpt_of(station, end)
+  expect megawatt_aims.map(aim => excerpt.ending(aim).bound) == least_before(station, end)
 }
 
 fn expect_true_bounds(seed: Int, work: Int) {
@@ -39,7 +40,7 @@ fn expect_true_bounds(seed: Int, work: Int) {
   excerpt = excerpt_of(station, end, work)
   (score, best) = (excerpt.whole.plan.score(), exhaustive.best_score(station))
   for at, least in least_before(station, end) {
-    expect 0 <= excerpt.bounds[at] <= least
+    expect 0 <= excerpt.endings[at].bound <= least
 
     // The later bounds are only about plans that have no more of this aim.
     if score[at] < best[at] { return }
@@ -57,6 +58,17 @@ test "the bounds are true of a rough plan that has less surplus than the best on
 
 test "an excerpt of every hour has the whole plan's bounds, with no more search" {
   station = Station { fleet: [nimble()], demand: [150, 50] }
-  whole = Finding { ..search.best_plan(station, ample), bounds: [7, 0, 9, 11] }
-  expect Excerpt.of(whole, 2, ample).bounds == [7, 0, 9]
+  whole = Finding { ..search.best_plan(station, ample), endings: endings_at([7, 0, 9, 11]) }
+  expect Excerpt.of(whole, 2, ample).endings == whole.endings
+}
+
+test "an excerpt keeps the whole cost's ending, and any aim that was cut short stays so" {
+  station = Station { fleet: [nimble()], demand: [150, 50] }
+  cut_short: List<Aim> = [each(Aim.all)]
+  whole = Finding {
+    ..search.best_plan(station, ample),
+    endings: endings_at([7, 0, 9, 11], cut_short),
+  }
+
+  expect Excerpt.of(whole, 1, ample).endings == endings_at([50, 0, 100, 11], cut_short)
 }

@@ -2,7 +2,8 @@
 import random
 import ./notices { Kind, Notice, Notices }
 import ./outlooks
-import ./plans { Plan, Station }
+import ./plans { Aim, Plan, Station }
+import ./solver/branching { Ending }
 import ./units { Activity, Start, State, Unit }
 
 pub const units_header = "name,min_mw,max_mw,ramp_mw,min_on,min_off,cost_per_mwh,cost_per_hour,"
@@ -206,4 +207,9 @@ pub fn under_kept_notices(plan: Plan, count: Size, seed: Int) -> Plan {
     .filter(odd => Notices.of([odd]).allow(odd.unit, plan.schedules[odd.unit]))
   Plan.of(Station { ..plan.station, notices: Notices.of(kept) }, plan.schedules)
     else panic("it keeps them")
+}
+
+// An ending for each aim, with these bounds.
+pub fn endings_at(bounds: [Int], cut_short: [Aim] = []) -> List<Ending> {
+  Aim.all.map(aim => Ending { bound: bounds[Int(aim)], is_finished: not cut_short.has(aim) })
 }

@@ -4,22 +4,23 @@ import ./merit_order
 import ./model { Model }
 import ./plans { Aim, Plan, Station }
 import ./regions
-import ./solver/branching { Limits }
+import ./solver/branching { Ending, Limits }
 
-// `bounds` has a figure for each aim. No plan has less of that aim, unless it has more than `plan`
-// of an earlier one. `cut_short` has the aims whose work ran out. Any other may still be above its
-// bound, if rounding got in the way, but more work wouldn't be used on it.
-pub data Finding { plan: Plan, bounds: List<Int>, cut_short: List<Aim> = [] }
+// `endings` has one for each aim. No plan has less of that aim than its bound, unless it has more
+// than `plan` of an earlier one. It's finished only if every part of that aim's search was.
+pub data Finding { plan: Plan, endings: List<Ending> }
+
+pub fn Finding.ending(self, aim: Aim) -> Ending { @endings[Int(aim)] }
 
 // Whether the search has shown that no plan is better on this aim, by more than the tolerance.
 pub fn Finding.is_settled(self, aim: Aim) -> Bool {
-  require @bounds.size == Aim.all.size
-  spec bound = @bounds[Int(aim)]
+  require @endings.size == Aim.all.size
+  spec bound = @endings[Int(aim)].bound
   spec gap = @plan.amount(aim) - bound
   claim if aim is not :cost { result == (gap <= 0) }
   claim if aim is :cost { result == (gap * 10_000 <= bound) }
 
-  is_close(@plan, aim, @bounds[Int(aim)])
+  is_close(@plan, aim, @ending(aim).bound)
 }
 
 fn is_close(plan: Plan, aim: Aim, bound: Int) -> Bool {
@@ -38,23 +39,15 @@ fn precision(aim: Aim) -> Int? {
 pub fn best_plan(station: Station, work: Int) -> Finding {
   claim result.plan.station == station
 
-  var plan = merit_order.quick_plan(station), bounds = List<Int>(), cut_short = List<Aim>()
+  var plan = merit_order.quick_plan(station), endings = List<Ending>()
   model = Model.of(plan)
   rough = Limits { work: work / 2, precision: 30 }
   answer = branching.minimize(model.blended_program(:shortfall), model.values, rough)
   _ = keep_better(edit plan, model.plan(answer.values))
 
-  for aim in Aim.all {
-    ending = settle(edit plan, aim, work)
-    bounds.push(ending.bound)
-    if not ending.is_finished { cut_short.push(aim) }
-  }
-
-  Finding { plan, bounds, cut_short }
+  for aim in Aim.all { endings.push(settle(edit plan, aim, work)) }
+  Finding { plan, endings }
 }
-
-// How the search on one aim ended. `is_finished` is false if any part of it ran out of work.
-pub data Ending { bound: Int, is_finished: Bool }
 
 // Improves the plan on one aim.
 fn settle(edit plan: Plan, aim: Aim, work: Int) -> Ending {
@@ -75,7 +68,7 @@ fn search_whole(edit plan: Plan, aim: Aim, work: Int) -> Ending {
   limits = Limits { work, precision: precision(aim) }
   answer = branching.minimize(model.program_for(aim), model.values, limits)
   _ = keep_better(edit plan, model.plan(answer.values))
-  Ending { bound: answer.bound, is_finished: answer.is_finished }
+  answer.ending
 }
 
 // Replans one region after another. They grow while they're quick to search, and shrink if not.
@@ -95,7 +88,7 @@ fn search_regions(edit plan: Plan, aim: Aim, bound: Int, work: Int) -> Bool {
     if keep_better(edit plan, model.plan(answer.values)) { model = Model.of(plan) }
 
     work_left -= answer.work
-    size = if answer.is_finished { size + 1 + size / 16 } else { size - size / 8 }
+    size = if answer.ending.is_finished { size + 1 + size / 16 } else { size - size / 8 }
   }
 
   work_left > 0

@@ -1,5 +1,5 @@
 import ./exhaustive
-import ./samples { ample, nimble, odd_station, schedule, with_notices }
+import ./samples { ample, endings_at, nimble, odd_station, schedule, with_notices }
 import ./units { Start, Unit }
 
 fn best_schedules(fleet: List<Unit>, demand: List<units.Megawatts>) -> List<List<units.Activity>> {
@@ -11,7 +11,7 @@ test "a small station gets the best plan there is" (seed: u32) {
   station = odd_station(seed, 1 + seed % 3, 5)
   finding = best_plan(station, ample)
   expect finding.plan.score() == exhaustive.best_score(station)
-  expect finding.bounds == finding.plan.score()
+  expect finding.endings.map(ending => ending.bound) == finding.plan.score()
 }
 
 test "a small station gets the best plan that keeps its notices" (seed: u32) {
@@ -19,7 +19,7 @@ test "a small station gets the best plan that keeps its notices" (seed: u32) {
   station = with_notices(odd_station(seed, 1 + seed % 3, 6), 1 + seed % 8, seed)
   finding = best_plan(station, ample)
   expect finding.plan.score() == exhaustive.best_score(station)
-  expect finding.bounds == finding.plan.score()
+  expect finding.endings.map(ending => ending.bound) == finding.plan.score()
 }
 
 test "a search that's cut short calls an aim settled only if it is" (seed: u32, work: u16) {
@@ -28,7 +28,7 @@ test "a search that's cut short calls an aim settled only if it is" (seed: u32, 
   finding = best_plan(station, work)
   best = exhaustive.best_score(station)
   for aim in Aim.all {
-    expect finding.bounds[Int(aim)] <= best[Int(aim)]
+    expect finding.ending(aim).bound <= best[Int(aim)]
     if not finding.is_settled(aim) { break }
     expect finding.plan.amount(aim) == best[Int(aim)]
   }
@@ -81,7 +81,7 @@ fn expect_best_despite_huge_prices(seed: Int) {
   finding = best_plan(station, ample)
   (score, best) = (finding.plan.score(), exhaustive.best_score(station))
   expect score[..3] == best[..3]
-  expect finding.bounds[3] <= best[3] and score[3] - best[3] <= score[3] / 10_000
+  expect finding.ending(:cost).bound <= best[3] and score[3] - best[3] <= score[3] / 10_000
 }
 
 test "prices that differ a billion times over don't mislead the search" (seed: u32) {
@@ -97,7 +97,8 @@ test "the 0.01% is of the least cost, and not of the plan's" {
   (cost, is_within) = each((10_000, false), (10_001, true))
   station = Station { fleet: [Unit { ..nimble(), energy_cost: cost }], demand: [1] }
   plan = Plan.of(station, [schedule("1")]) else panic("it's allowed")
-  expect Finding { plan, bounds: [0, 0, 1, cost - 1] }.is_settled(:cost) == is_within
+  finding = Finding { plan, endings: endings_at([0, 0, 1, cost - 1]) }
+  expect finding.is_settled(:cost) == is_within
 }
 
 test "a very long forecast of the greatest demand gets a plan" {

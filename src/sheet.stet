@@ -5,6 +5,7 @@ import ./hours { Hour }
 import ./input { Money }
 import ./notices { Kind, Limit }
 import ./plans { Action, Aim, Cost, Plan, Station }
+import ./solver/branching { Ending }
 import ./units { Activity, Unit }
 
 // `labels` has the name of each hour of the whole forecast.
@@ -173,8 +174,9 @@ fn verdicts(excerpt: Excerpt) -> Text {
 fn megawatt_verdict(excerpt: Excerpt, aim: Aim) -> Text {
   subject = "The {noun(aim)} of {amount_text(aim, excerpt.amount(aim))}"
   if excerpt.is_settled(aim) { return "{subject} is unavoidable{proviso(aim)}." }
-  advice = if excerpt.whole.is_settled(aim) { only_moved } else { effort_advice(excerpt, aim) }
-  "{subject} {might_be_cut(aim, excerpt.bounds[Int(aim)])}{advice}"
+  ending = excerpt.ending(aim)
+  advice = if excerpt.whole.is_settled(aim) { only_moved } else { effort_advice(ending) }
+  "{subject} {might_be_cut(aim, ending.bound)}{advice}"
 }
 
 fn cost_verdict(excerpt: Excerpt) -> Text {
@@ -185,11 +187,12 @@ fn cost_verdict(excerpt: Excerpt) -> Text {
     return "{subject} is within 0.01% of the least possible{proviso(:cost)}."
   }
 
-  "{subject} {might_be_cut(:cost, whole.bounds[Int(Aim.cost)])}{effort_advice(excerpt, :cost)}"
+  ending = excerpt.ending(:cost)
+  "{subject} {might_be_cut(:cost, ending.bound)}{effort_advice(ending)}"
 }
 
-fn effort_advice(excerpt: Excerpt, aim: Aim) -> Str {
-  if excerpt.was_cut_short(aim) { " A higher --effort searches longer." } else { "" }
+fn effort_advice(ending: Ending) -> Str {
+  if ending.is_finished { "" } else { " A higher --effort searches longer." }
 }
 
 const only_moved = " Any cut would add as much or more to the later hours."

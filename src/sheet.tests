@@ -1,14 +1,16 @@
 import ./notices { Notice, Notices }
-import ./samples { ample, nimble, notice, odd_station, random_plan, schedule }
+import ./samples { ample, endings_at, nimble, notice, odd_station, random_plan, schedule }
 import ./search { Finding }
 import ./units { Start }
 
-fn troubled_day(bounds: List<Int>) -> Finding {
+const unfinished: List<Aim> = [:missing_reserve, :cost]
+
+fn troubled_day(bounds: [Int], cut_short: [Aim] = unfinished) -> Finding {
   coal = Unit { ..nimble(), name: "Coal", running_cost: 150, state: :running(1, 50) }
   gas = Unit { ..nimble(), name: "Gas", cold_start: Start { cost: 9900, warm_up: 1 } }
   station = Station { fleet: [coal, gas], demand: [50, 60, 70, 10] }
   plan = Plan.of(station, [schedule("50 40 40 -"), schedule("w 20 20 15")]) else panic("allowed")
-  Finding { plan, bounds, cut_short: [:missing_reserve, :cost] }
+  Finding { plan, endings: endings_at(bounds, cut_short) }
 }
 
 const numbers: List<Text> = ["1", "2", "3", "4"]
@@ -51,7 +53,8 @@ test "the sheet shows each hour, the orders, the trouble and the cost" {
 }
 
 test "a sheet that ends early has only those hours, but for its line on the whole cost" {
-  excerpt = Excerpt { whole: troubled_day([10, 5, 60, 195_340]), end: 1, bounds: [0, 0, 50] }
+  whole = troubled_day([10, 5, 60, 195_340])
+  excerpt = Excerpt { whole, end: 1, endings: endings_at([0, 0, 50, 195_340], unfinished) }
   expect render(excerpt, ["23:00", "00:00+1", "01:00+1", "02:00+1"]) == """
     Hourly sheet, in MW
     Hour   Demand  Coal   Gas  Output  Short  Surplus  Secure
@@ -82,7 +85,8 @@ test "a sheet that ends early has only those hours, but for its line on the whol
 }
 
 test "an amount that isn't settled for the hours shown has the bound for those hours" {
-  excerpt = Excerpt { whole: troubled_day([10, 5, 60, 190_000]), end: 3, bounds: [4, 0, 45] }
+  whole = troubled_day([10, 5, 60, 190_000])
+  excerpt = Excerpt { whole, end: 3, endings: endings_at([4, 0, 45, 190_000], unfinished) }
   expect render(excerpt, numbers).ends_with("""
 
     The shortfall of 10 MWh might be cut, but not below 4 MWh. Any cut would add as much or more to the later hours.
@@ -93,7 +97,7 @@ test "an amount that isn't settled for the hours shown has the bound for those h
 }
 
 test "a higher effort is advised if only the search for the hours shown was cut short" {
-  whole = Finding { ..troubled_day([4, 5, 60, 195_340]), cut_short: [] }
+  whole = troubled_day([4, 5, 60, 195_340], cut_short: [])
   (work, advice) = each((0, " A higher --effort searches longer."), (ample, ""))
   expect render(Excerpt.of(whole, 3, work), numbers)
     .contains("\nThe shortfall of 10 MWh might be cut, but not below 0 MWh.{advice}\n")
@@ -110,7 +114,7 @@ test "the sheet shows the hours out, and lists the notices after the orders" {
   fleet = [Unit { ..nimble(), name: "Gas" }, Unit { ..nimble(), name: "Coal1" }]
   station = Station { fleet, demand: [0, 0, 0], notices: Notices.of(list) }
   plan = Plan.of(station, [schedule("0 0 0"), schedule("- - -")]) else panic("allowed")
-  excerpt = Excerpt.of(Finding { plan, bounds: [0, 0, 0, 0] }, 3, 0)
+  excerpt = Excerpt.of(Finding { plan, endings: endings_at([0, 0, 0, 0]) }, 3, 0)
   expect render(excerpt, ["23:00", "00:00+1", "01:00+1"], lists_notices: true).starts_with("""
     Hourly sheet, in MW
     Hour     Demand  Gas  Coal1  Output  Short  Surplus  Secure
@@ -149,7 +153,7 @@ test "every hour that a plan leaves short is listed, wherever the sheet ends" (s
       rows.push("{labels[hour]} {missing} MW short")
     }
 
-    text = render(Excerpt.of(Finding { plan, bounds: [0, 0, 0, 0] }, end, 0), labels)
+    text = render(Excerpt.of(Finding { plan, endings: endings_at([0, 0, 0, 0]) }, end, 0), labels)
     expect rows_under(text, "Hours that aren't covered") == shown
     expect rows_under(text, "Later hours that aren't covered") == later
     expect text.contains("Later") == not later.is_empty()

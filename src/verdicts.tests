@@ -50,7 +50,7 @@ fn expect_true_verdicts(finding: Finding, best: [Int]) {
   expect best <= score[..]
   for aim in Aim.all {
     (amount, least) = (score[Int(aim)], best[Int(aim)])
-    expect finding.bounds[Int(aim)] <= least
+    expect finding.ending(aim).bound <= least
     expect_true(read_verdict(text, aim), amount, least)
 
     // The later verdicts are only about plans that have no more of this aim.

@@ -15,8 +15,12 @@ pub fn tolerance(objective: Int, precision: Int?) -> Int {
   if precision is some(parts) { objective.abs() / parts } else { 0 }
 }
 
-// No solution has an objective below `bound`. `is_finished` is false if the work ran out.
-pub data Answer { values: List<Int>, bound: Int, work: Int, is_finished: Bool }
+// How a search ended. No solution has an objective below `bound`, and `is_finished` is false if the
+// work ran out. A finished search may still be above its bound, if rounding got in the way, but it
+// would have no use for more work.
+pub data Ending { bound: Int, is_finished: Bool }
+
+pub data Answer { values: List<Int>, ending: Ending, work: Int }
 
 // Returns `start`, which has to be a solution, or a better one.
 pub fn minimize(take program: Program, start: [Int], limits: Limits) -> Answer {
@@ -29,12 +33,12 @@ pub fn minimize(take program: Program, start: [Int], limits: Limits) -> Answer {
 
   var values = copy start
   for at, original in reduction.kept { values[original] = search.best[at] }
-  Answer {
-    values,
+  ending = Ending {
     bound: bound + reduction.offset,
-    work: setup_work + search.simplex.work,
     is_finished: search.simplex.work < limits.work,
   }
+
+  Answer { values, ending, work: setup_work + search.simplex.work }
 }
 
 type Side = down | up

@@ -6,7 +6,7 @@ test "it finds the least objective, and shows that it's the least" (seed: u32) {
   answer = minimize(program, start, Limits { work: Int.max_value() })
   expect program.allows(answer.values)
   expect least_objective(program) == programs.evaluate(program.objective, answer.values)
-  expect least_objective(program) == answer.bound
+  expect least_objective(program) == answer.ending.bound
 }
 
 test "a search that's cut short has a solution, and a true bound" (seed: u32, work: u16) {
@@ -15,7 +15,7 @@ test "a search that's cut short has a solution, and a true bound" (seed: u32, wo
   expect program.allows(answer.values)
   expect programs.evaluate(program.objective, answer.values)
     <= programs.evaluate(program.objective, start)
-  expect least_objective(program) is some(least) and answer.bound <= least
+  expect least_objective(program) is some(least) and answer.ending.bound <= least
 }
 
 // The work is limited, so this limits the memory too.
