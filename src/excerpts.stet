@@ -3,10 +3,9 @@
 // The plan is the best for the whole forecast, so it may accept a shortfall in these hours to avoid
 // a larger one later. The whole plan's bounds say nothing of them, and they need their own.
 import ./model { Model }
-import ./plans { Aim, Plan }
+import ./plans { Aim }
 import ./search { Finding }
-import ./solver/branching { Ending, Limits }
-import ./solver/programs { Program }
+import ./solver/branching { Ending }
 
 // The cost is only ever judged for the whole forecast.
 pub const megawatt_aims: List<Aim> = [:shortfall, :surplus, :missing_reserve]
@@ -27,18 +26,17 @@ pub fn Excerpt.of(take whole: Finding, end: Size, work: Int) -> Excerpt {
 
 // It's finished only if more work would be of no use, either to the plan or to these hours' bound.
 fn ending_before(whole: Finding, aim: Aim, end: Size, work: Int) -> Ending {
-  if aim is :cost or end == whole.plan.station.demand.size { return whole.ending(aim) }
-  own = search_before(whole.plan, aim, end, work)
-  Ending { ..own, is_finished: own.is_finished and whole.ending(aim).is_finished }
-}
+  (plan, ending) = (whole.plan, whole.ending(aim))
+  if aim is :cost or end == plan.station.demand.size { return ending }
 
-// Any plan that this finds is dropped, since the sheet has to be the start of the whole one.
-fn search_before(plan: Plan, aim: Aim, end: Size, work: Int) -> Ending {
-  if plan.amount_before(aim, end) == 0 { return Ending { bound: 0, is_finished: true } }
-  model = Model.of(plan)
-  program = Program { ..model.program_for(aim), objective: model.amount_before(aim, end) }
-  answer = branching.minimize(program, model.values, Limits { work })
-  answer.ending
+  // Any plan that this finds is dropped, since the sheet has to be the start of the whole one.
+  own = if plan.amount_before(aim, end) == 0 {
+    search.nothing_to_cut
+  } else {
+    search.search_before(Model.of(plan), aim, end, work).ending
+  }
+
+  Ending { ..own, is_finished: own.is_finished and ending.is_finished }
 }
 
 pub fn Excerpt.ending(self, aim: Aim) -> Ending { @endings[Int(aim)] }

@@ -324,9 +324,10 @@ fn Model.cost_before(self, end: Size) -> List<Term> {
   terms
 }
 
-// The program that lessens `aim`, and gives up nothing of the aims that come before it.
-pub fn Model.program_for(self, aim: Aim) -> Program {
-  var program = Program { ..@program, objective: @amount(aim) }
+// The program that lessens `aim` in the hours before `end`. Over the whole forecast, it gives up
+// nothing of the aims that come before that one.
+pub fn Model.program_before(self, aim: Aim, end: Size) -> Program {
+  var program = Program { ..@program, objective: @amount_before(aim, end) }
   for earlier in Aim.all[..Int(aim)] {
     terms = @amount(earlier)
     program.constraints.push(Constraint { terms, limit: programs.evaluate(terms, @values) })
@@ -334,6 +335,8 @@ pub fn Model.program_for(self, aim: Aim) -> Program {
 
   program
 }
+
+pub fn Model.program_for(self, aim: Aim) -> Program { @program_before(aim, @totals.size) }
 
 // Each weight is for one megawatt-hour, where the dearest unit's costs about `dearest_weight`.
 const dearest_weight = 1000

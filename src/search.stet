@@ -4,7 +4,7 @@ import ./merit_order
 import ./model { Model }
 import ./plans { Aim, Plan, Station }
 import ./regions
-import ./solver/branching { Ending, Limits }
+import ./solver/branching { Answer, Ending, Limits }
 
 // `endings` has one for each aim. No plan has less of that aim than its bound, unless it has more
 // than `plan` of an earlier one. It's finished only if every part of that aim's search was.
@@ -49,11 +49,14 @@ pub fn best_plan(station: Station, work: Int) -> Finding {
   Finding { plan, endings }
 }
 
+// The ending for an amount that's already 0.
+pub const nothing_to_cut = Ending { bound: 0, is_finished: true }
+
 // Improves the plan on one aim.
 fn settle(edit plan: Plan, aim: Aim, work: Int) -> Ending {
   claim plan.station == old plan.station
 
-  if plan.amount(aim) == 0 { return Ending { bound: 0, is_finished: true } }
+  if plan.amount(aim) == 0 { return nothing_to_cut }
   first = search_whole(edit plan, aim, work / 8)
   has_work_left = search_regions(edit plan, aim, first.bound, work / 2)
   is_finished = first.is_finished and has_work_left
@@ -65,10 +68,15 @@ fn settle(edit plan: Plan, aim: Aim, work: Int) -> Ending {
 
 fn search_whole(edit plan: Plan, aim: Aim, work: Int) -> Ending {
   model = Model.of(plan)
-  limits = Limits { work, precision: precision(aim) }
-  answer = branching.minimize(model.program_for(aim), model.values, limits)
+  answer = search_before(model, aim, plan.station.demand.size, work)
   _ = keep_better(edit plan, model.plan(answer.values))
   answer.ending
+}
+
+// Searches for the least of `aim` in the hours before `end`, starting from the model's own plan.
+pub fn search_before(model: Model, aim: Aim, end: Size, work: Int) -> Answer {
+  limits = Limits { work, precision: precision(aim) }
+  branching.minimize(model.program_before(aim, end), model.values, limits)
 }
 
 // Replans one region after another. They grow while they're quick to search, and shrink if not.
