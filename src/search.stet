@@ -34,25 +34,41 @@ fn precision(aim: Aim) -> Int? {
   if aim is :cost { 10_001 } else { none }
 }
 
-// `work` is what each aim may use, in the solver's own measure. The notices have to be ones that
-// the units can keep.
+// `work` is what each aim may use, in the solver's own measure, and the rough search may use half
+// as much again. The notices have to be ones that the units can keep.
 pub fn best_plan(station: Station, work: Int) -> Finding {
   claim result.plan.station == station
 
   var plan = merit_order.quick_plan(station), endings = List<Ending>()
-  model = Model.of(plan)
-  rough = Limits { work: work / 2, precision: 30 }
-  answer = branching.minimize(model.blended_program(:shortfall), model.values, rough)
-  _ = keep_better(edit plan, model.plan(answer.values))
-
+  search_roughly(edit plan, work / 2)
   for aim in Aim.all { endings.push(settle(edit plan, aim, work)) }
   Finding { plan, endings }
 }
 
+// The quick plan can be far from the best, and the search on one aim cares nothing for the later
+// ones. So this weighs all of the aims at once, to give those searches a better plan to start from.
+// It yields no bound.
+fn search_roughly(edit plan: Plan, work: Int) {
+  claim plan.station == old plan.station
+
+  model = Model.of(plan)
+  limits = Limits { work, precision: rough_precision }
+  answer = branching.minimize(model.blended_program(:shortfall), model.values, limits)
+  _ = keep_better(edit plan, model.plan(answer.values))
+}
+
+// About 3% is close enough for a plan to start from. Going finer takes longer, for gains that the
+// later searches mostly make anyway.
+const rough_precision = 30
+
 // The ending for an amount that's already 0.
 pub const nothing_to_cut = Ending { bound: 0, is_finished: true }
 
-// Improves the plan on one aim.
+// Improves the plan on one aim, with `work` in three shares. Only a search of the whole plan yields
+// a bound, so one comes first, to tell the regions when to stop. An eighth is enough for an easy
+// aim, and little is lost on a hard one. The regions get half, since they improve a large plan far
+// sooner. If a gap is left, the other three eighths go to close it, now that a better plan rules
+// out more.
 fn settle(edit plan: Plan, aim: Aim, work: Int) -> Ending {
   claim plan.station == old plan.station
 
@@ -85,7 +101,7 @@ fn search_regions(edit plan: Plan, aim: Aim, bound: Int, work: Int) -> Bool {
   claim plan.station == old plan.station
 
   var model = Model.of(plan), rng = random.new(1), work_left = work, size = first_region_size
-  limits = Limits { work: min(work, work_per_region), precision: 100_000 }
+  limits = Limits { work: min(work, work_per_region), precision: region_precision }
   whole_size = plan.station.fleet.size * plan.station.demand.size
   while work_left > 0 and size < whole_size and not is_close(plan, aim, bound) {
     invariant plan.station == old plan.station and model.station == plan.station
@@ -104,6 +120,10 @@ fn search_regions(edit plan: Plan, aim: Aim, bound: Int, work: Int) -> Bool {
 
 const first_region_size = 48
 const work_per_region = 40_000_000
+
+// A precision is a part of the whole plan's objective, of which one region can only save a little.
+// So this is ten times as fine as the cost's, to keep small gains that add up over many regions.
+const region_precision = 100_000
 
 fn keep_better(edit plan: Plan, take other: Plan) -> Bool {
   is_better = other.score() < plan.score()
