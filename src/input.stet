@@ -1,77 +1,10 @@
 // Reads the units, the forecast and the notices from CSV, and refuses what can't be true.
 import csv
-import unicode
+import ./input/names { name_key }
+import ./input/rows { Invalid, each_row }
+import ./money { Price }
 import ./notices { Kind, Notice }
-import ./units { Cents, Hours, Megawatts, Start, State, Unit }
-
-pub type Money = Decimal(2)
-
-type Price { cents: Cents }
-
-Price is Shown {
-  fn text(self) -> Text { Money.units(@cents).text() }
-}
-
-Price is FromText {
-  misfit = "must be from 0 to a billion, with at most two decimals, as in 22000.50"
-
-  fn read(text: Str) -> Price? {
-    // Money would read 22.000 as 22, though in much of the world it's 22 thousand.
-    if text.cut('.').1 is some(decimals) and decimals.size > 2 { return none }
-    if text.bytes.any(byte => byte.is_letter()) { return none }  // It would take an exponent too.
-    Price { cents: try Cents.of((try Money.read(text)).units) }
-  }
-}
-
-pub data Invalid { message: Text }
-
-fn invalid_at(line: Int, problem: Str) -> Invalid { Invalid { message: "line {line}: {problem}" } }
-
-// CSV lets a quoted cell run over several lines, but then two stray quotes, such as ditto marks,
-// would swallow the rows between them. So each row has to be on one line.
-fn next_row(edit reader: csv.Reader) -> Bool {
-  problem = "a quoted cell holds a line break"
-  has_row = reader.next() catch e {
-    if e.line > reader.line { fail invalid_at(reader.line, problem) }
-    fail Invalid { message: "{e}" }
-  }
-
-  if has_row and reader.row.any(cell => cell.has('\n') or cell.has('\r')) {
-    fail invalid_at(reader.line, problem)
-  }
-
-  has_row
-}
-
-fn read_header(text: Str) -> csv.Reader {
-  // A line with a stray quote could mislead the guess, and then a sound header would be blamed.
-  separator = csv.guess_separator(text.lines().filter(line => line.count("\"") % 2 == 0).join("\n"))
-
-  // The header is held to one line too, so it's first read as a plain row.
-  var plain = csv.reader(text, separator)
-  _ = next_row(edit plain)
-
-  var reader = csv.named_reader(text, separator) catch e { fail Invalid { message: "{e}" } }
-
-  reader.rename_columns(name => name.trim().lower_ascii()) catch e {
-    fail Invalid { message: "{e}" }
-  }
-
-  reader
-}
-
-// Passes each row to `handle`, with the number of its line.
-fn each_row<T: csv.Csv + Owned>(text: Str, handle: fn(T, Int) fails Invalid) fails Invalid {
-  var reader = read_header(text)
-  while next_row(edit reader) {
-    if reader.row.all(cell => cell.is_blank()) { continue }
-    row = reader.decode<T>(csv.RecordOptions { trim_cells: true }) catch e {
-      fail Invalid { message: "{e}" }
-    }
-
-    handle(row, reader.line)
-  }
-}
+import ./units { Hours, Megawatts, Start, State, Unit }
 
 // With the `hours` column, these read as "on for 5", "off for 5" and "ready in 5".
 type StateName = on | off | ready_in
@@ -96,17 +29,6 @@ data UnitRow {
 }
 
 UnitRow is csv.Csv
-
-// Names are compared by how they look, since that's all that the shift can go by. The sheet's
-// tables show any control characters that are left as one and the same mark.
-fn name_key(name: Str) -> Text {
-  var visible = ""
-  for character in name.chars {
-    if not unicode.is_default_ignorable(character) { visible.push_char(character) }
-  }
-
-  unicode.name_key(unicode.format_table([[unicode.words(visible).join(" ")]], []))
-}
 
 fn UnitRow.problem(self) -> Str? {
   if name_key(@name).is_empty() { return "the unit has no name" }
@@ -141,17 +63,15 @@ fn UnitRow.unit(self) -> Unit {
 }
 
 pub fn read_fleet(text: Str) -> List<Unit> {
-  var fleet = List<Unit>(), names = Set<Text>()
-  each_row<UnitRow>(text, (row, line) => {
-    if row.problem() is some(problem) { fail invalid_at(line, problem) }
-    if not names.add(name_key(row.name)) {
-      fail invalid_at(line, "an earlier unit has the same name")
-    }
+  var fleet = List<Unit>(), keys = Set<Text>()
+  each_row<UnitRow>(text, row => {
+    if row.problem() is some(problem) { fail Invalid(problem) }
+    if not keys.add(name_key(row.name)) { fail Invalid("an earlier unit has the same name") }
 
     fleet.push(row.unit())
   })
 
-  if fleet.is_empty() { fail Invalid { message: "there are no units" } }
+  if fleet.is_empty() { fail Invalid("there are no units") }
   fleet
 }
 
@@ -193,22 +113,22 @@ fn HourName.label_after(self, hours: Size) -> Text {
 // A missing or repeated hour is refused, since it would hide a broken ramp or minimum time.
 pub fn read_forecast(text: Str) -> Forecast {
   var forecast = Forecast { labels: [], demand: [] }, first: HourName? = none
-  each_row<ForecastRow>(text, (row, line) => {
-    name = HourName.read(row.hour)
-      else fail invalid_at(line, "the hour has to be like 06:00, or a whole number")
+  each_row<ForecastRow>(text, row => {
+    name =
+      HourName.read(row.hour) else fail Invalid("the hour has to be like 06:00, or a whole number")
     start = first else name
     first = start
 
     label = start.label_after(forecast.demand.size)
     if not name.is_later_by(start, forecast.demand.size) {
-      fail invalid_at(line, "expected hour {label.cut('+').0} next")
+      fail Invalid("expected hour {label.cut('+').0} next")
     }
 
     forecast.labels.push(label)
     forecast.demand.push(row.demand_mw)
   })
 
-  if forecast.demand.is_empty() { fail Invalid { message: "there are no hours" } }
+  if forecast.demand.is_empty() { fail Invalid("there are no hours") }
   forecast
 }
 
@@ -218,11 +138,11 @@ data NoticeRow { unit: Text, kind: KindName, from: Text, to: Text, mw: Megawatts
 
 NoticeRow is csv.Csv
 
-fn NoticeRow.read_kind(self, line: Int) -> Kind {
+fn NoticeRow.read_kind(self) -> Kind {
   match (@kind, @mw) {
     (:out, none) => :out
-    (:out, some(_)) => fail invalid_at(line, "the kind is out, so mw has to be empty")
-    (:max, none) => fail invalid_at(line, "the kind is max, so mw has to be filled in")
+    (:out, some(_)) => fail Invalid("the kind is out, so mw has to be empty")
+    (:max, none) => fail Invalid("the kind is max, so mw has to be filled in")
     (:max, some(megawatts)) => :max(megawatts)
     (:run, megawatts) => :run(megawatts)
   }
@@ -245,12 +165,7 @@ pub fn read_notices(text: Str, fleet: [Unit], labels: [Text]) -> List<Notice> {
   require labels.size > 0
 
   // A file may have no rows. So if its header was left out, its one notice would be lost unseen.
-  header = read_header(text)
-  for column in csv.column_names<NoticeRow>() {
-    if not header.names.has(column) {
-      fail invalid_at(header.line, "the header has no column {column}")
-    }
-  }
+  rows.require_columns(text, csv.column_names<NoticeRow>())
 
   unit_numbers = Map.of(List.filled_by(fleet.size, at => at), at => (name_key(fleet[at].name), at))
   hour_numbers = Map.of(List.filled_by(labels.size, at => at), at => (label_key(labels[at]), at))
@@ -258,14 +173,14 @@ pub fn read_notices(text: Str, fleet: [Unit], labels: [Text]) -> List<Notice> {
   in_forecast = "has to be one of the forecast's hours, {first_label} to {last_label}"
 
   var list = List<Notice>()
-  each_row<NoticeRow>(text, (row, line) => {
-    unit = unit_numbers.get(name_key(row.unit)) else fail invalid_at(line, "no unit has that name")
+  each_row<NoticeRow>(text, row => {
+    unit = unit_numbers.get(name_key(row.unit)) else fail Invalid("no unit has that name")
     first = hour_numbers.get(label_key(if row.from.is_empty() { first_label } else { row.from }))
-      else fail invalid_at(line, "from {in_forecast}")
+      else fail Invalid("from {in_forecast}")
     last = hour_numbers.get(label_key(if row.to.is_empty() { last_label } else { row.to }))
-      else fail invalid_at(line, "to {in_forecast}")
-    if first > last { fail invalid_at(line, "from is after to") }
-    list.push(Notice { unit, kind: row.read_kind(line), first, last })
+      else fail Invalid("to {in_forecast}")
+    if first > last { fail Invalid("from is after to") }
+    list.push(Notice { unit, kind: row.read_kind(), first, last })
   })
 
   list

@@ -6,6 +6,7 @@ import io
 import system
 import ./excerpts { Excerpt }
 import ./input
+import ./input/rows { Invalid }
 import ./notices { Notice, Notices }
 import ./outlooks
 import ./search
@@ -40,7 +41,7 @@ table Outcome | exit_code: u8 {
 
 data Failure { outcome: Outcome, message: Text }
 
-fn load<T: Owned>(file: cli.File, parse: fn(Str) -> T fails input.Invalid) -> T {
+fn load<T: Owned>(file: cli.File, parse: fn(Str) -> T fails Invalid) -> T {
   text = io.read_text(file.path()) catch e {
     fail Failure { outcome: :bad_input, message: "{e.unquoted()}" }
   }

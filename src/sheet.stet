@@ -2,7 +2,7 @@
 import unicode
 import ./excerpts { Excerpt }
 import ./hours { Hour }
-import ./input { Money }
+import ./money
 import ./notices { Kind, Limit }
 import ./plans { Action, Aim, Cost, Plan, Station }
 import ./solver/branching { Ending }
@@ -135,16 +135,14 @@ fn security_note(hour: Hour) -> Text? {
 
 fn cost_table(cost: Cost) -> Text {
   rows: List<List<Text>> = [
-    ["Fuel for output", money(cost.energy)],
-    ["Hours of running", money(cost.running)],
-    ["Starts", money(cost.starts)],
-    ["Total cost", money(cost.total())],
+    ["Fuel for output", money.with_commas(cost.energy)],
+    ["Hours of running", money.with_commas(cost.running)],
+    ["Starts", money.with_commas(cost.starts)],
+    ["Total cost", money.with_commas(cost.total())],
   ]
 
   unicode.format_table(rows, [:left, :right])
 }
-
-fn money(cents: Int) -> Text { Money.units(cents).text().with_commas() }
 
 table noun(aim: Aim) -> Str {
   :shortfall       => "shortfall"
@@ -181,7 +179,7 @@ fn megawatt_verdict(excerpt: Excerpt, aim: Aim) -> Text {
 
 fn cost_verdict(excerpt: Excerpt) -> Text {
   (whole, hour_count) = (excerpt.whole, excerpt.whole.plan.station.demand.size)
-  subject = "The {noun(:cost)} of {money(whole.plan.amount(:cost))}"
+  subject = "The {noun(:cost)} of {money.with_commas(whole.plan.amount(:cost))}"
     + if excerpt.end < hour_count { " for all {hour_count} hours" } else { "" }
   if whole.is_settled(:cost) {
     return "{subject} is within 0.01% of the least possible{proviso(:cost)}."
@@ -202,5 +200,5 @@ fn might_be_cut(aim: Aim, bound: Int) -> Text {
 }
 
 fn amount_text(aim: Aim, amount: Int) -> Text {
-  if aim is :cost { money(amount) } else { "{amount.with_commas()} MWh" }
+  if aim is :cost { money.with_commas(amount) } else { "{amount.with_commas()} MWh" }
 }
