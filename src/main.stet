@@ -5,8 +5,10 @@ import cli
 import io
 import system
 import ./excerpts { Excerpt }
-import ./input
+import ./input/forecast_file { Forecast, read_forecast }
+import ./input/notice_file { read_notices }
 import ./input/rows { Invalid }
+import ./input/unit_file { read_fleet }
 import ./notices { Notice, Notices }
 import ./outlooks
 import ./search
@@ -55,7 +57,7 @@ fn load<T: Owned>(file: cli.File, parse: fn(Str) -> T fails Invalid) -> T {
 fn add_notices(edit station: Station, files: [cli.File], labels: [Text]) {
   var list = List<Notice>()
   for file in files {
-    list += load(file, text => input.read_notices(text, station.fleet, labels))
+    list += load(file, text => read_notices(text, station.fleet, labels))
   }
 
   station.notices = Notices.of(list)
@@ -68,7 +70,7 @@ fn add_notices(edit station: Station, files: [cli.File], labels: [Text]) {
 }
 
 // How many of the forecast's hours the sheet shows.
-fn hours_shown(forecast: input.Forecast, until: Text?) -> Size {
+fn hours_shown(forecast: Forecast, until: Text?) -> Size {
   labels = forecast.labels
   label = until else return labels.size
   last = forecast.find_hour(label) else {
@@ -81,8 +83,8 @@ fn hours_shown(forecast: input.Forecast, until: Text?) -> Size {
 }
 
 fn run(options: Options) -> Outcome {
-  fleet = load(options.units, input.read_fleet)
-  forecast = load(options.forecast, input.read_forecast)
+  fleet = load(options.units, read_fleet)
+  forecast = load(options.forecast, read_forecast)
   end = hours_shown(forecast, options.until)
   var station = Station { fleet, demand: forecast.demand }
   if not station.can_be_priced() {
