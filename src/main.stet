@@ -54,16 +54,16 @@ fn load<T: Owned>(file: cli.File, parse: fn(Str) -> T fails Invalid) -> T {
 }
 
 // Refuses the first file that's missing or bad, and then any notices that a unit can't keep.
-fn add_notices(edit station: Station, files: [cli.File], labels: [Text]) {
+fn add_notices(edit station: Station, files: [cli.File], forecast: Forecast) {
   var list = List<Notice>()
   for file in files {
-    list += load(file, text => read_notices(text, station.fleet, labels))
+    list += load(file, text => read_notices(text, station.fleet, forecast))
   }
 
   station.notices = Notices.of(list)
 
   impasse = outlooks.first_impasse(station) else return
-  (name, label) = (station.fleet[impasse.unit].name, labels[impasse.hour])
+  (name, label) = (station.fleet[impasse.unit].name, forecast.label_text(impasse.hour))
   problem = "{name} can't keep its notices: whatever it does, it breaks one by hour {label}"
   file_names = files.map(file => copy file.text()).join(", ")
   fail Failure { outcome: :bad_input, message: "{file_names}: {problem}" }
@@ -71,12 +71,9 @@ fn add_notices(edit station: Station, files: [cli.File], labels: [Text]) {
 
 // How many of the forecast's hours the sheet shows.
 fn hours_shown(forecast: Forecast, until: Text?) -> Size {
-  labels = forecast.labels
-  label = until else return labels.size
-  last = forecast.find_hour(label) else {
-    range = "{labels[0]} to {labels[labels.size - 1]}"
-    message = "--until has to be one of the forecast's hours, {range}"
-    fail Failure { outcome: :bad_input, message }
+  text = until else return forecast.demand.size
+  last = forecast.find_hour(text, "--until") catch e {
+    fail Failure { outcome: :bad_input, message: e.message }
   }
 
   last + 1
@@ -92,11 +89,11 @@ fn run(options: Options) -> Outcome {
   }
 
   has_notices = not options.notices.is_empty()
-  if has_notices { add_notices(edit station, options.notices, forecast.labels) }
+  if has_notices { add_notices(edit station, options.notices, forecast) }
 
   work = options.effort * work_per_effort
   excerpt = Excerpt.of(search.best_plan(station, work), end, work)
-  text = sheet.render(excerpt, forecast.labels, lists_notices: has_notices)
+  text = sheet.render(excerpt, forecast.label_texts(), lists_notices: has_notices)
   io.write_stdout(text) catch e {
     fail Failure { outcome: :lost_output, message: "the sheet is incomplete: {e.text()}" }
   }

@@ -1,7 +1,7 @@
 import random
 import /src/samples { units_header }
 import ./notice_file { read_notices }
-import ./sample_files { fleet_problem, night, notices_header, row }
+import ./sample_files { by_clock, fleet_problem, notices_header, row }
 import ./unit_file { read_fleet }
 
 test "a name that only differs in case, or in what the sheet doesn't show, is the same name" {
@@ -54,7 +54,7 @@ test "names are the same just when they look the same, for units and for notices
   for at, name in distinct_names {
     twin = disguised(name, edit rng)
     expect fleet_problem(rows + rows_named([twin])) == "line 7: an earlier unit has the same name"
-    expect read_notices(notices_header + "{twin},out,,,", fleet, night)[0].unit == at
+    expect read_notices(notices_header + "{twin},out,,,", fleet, by_clock)[0].unit == at
   }
 
   expect fleet_problem(rows_named([disguised("", edit rng)])) == "line 2: the unit has no name"

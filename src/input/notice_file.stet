@@ -2,7 +2,7 @@
 import csv
 import /src/notices { Kind, Notice }
 import /src/units { Megawatts, Unit }
-import ./forecast_file { label_key }
+import ./forecast_file { Forecast }
 import ./names { name_key }
 import ./rows { Invalid, each_row }
 
@@ -22,25 +22,16 @@ fn NoticeRow.read_kind(self) -> Kind {
   }
 }
 
-// `labels` has the name of each hour of the forecast.
-pub fn read_notices(text: Str, fleet: [Unit], labels: [Text]) -> List<Notice> {
-  require labels.size > 0
-
+pub fn read_notices(text: Str, fleet: [Unit], forecast: Forecast) -> List<Notice> {
   // A file may have no rows. So if its header was left out, its one notice would be lost unseen.
   rows.require_columns(text, csv.column_names<NoticeRow>())
 
   unit_numbers = Map.of(List.filled_by(fleet.size, at => at), at => (name_key(fleet[at].name), at))
-  hour_numbers = Map.of(List.filled_by(labels.size, at => at), at => (label_key(labels[at]), at))
-  (first_label, last_label) = (labels[0], labels[labels.size - 1])
-  in_forecast = "has to be one of the forecast's hours, {first_label} to {last_label}"
-
   var list = List<Notice>()
   each_row<NoticeRow>(text, row => {
     unit = unit_numbers.get(name_key(row.unit)) else fail Invalid("no unit has that name")
-    first = hour_numbers.get(label_key(if row.from.is_empty() { first_label } else { row.from }))
-      else fail Invalid("from {in_forecast}")
-    last = hour_numbers.get(label_key(if row.to.is_empty() { last_label } else { row.to }))
-      else fail Invalid("to {in_forecast}")
+    first = if row.from.is_empty() { 0 } else { forecast.find_hour(row.from, "from") }
+    last = if row.to.is_empty() { forecast.last_hour() } else { forecast.find_hour(row.to, "to") }
     if first > last { fail Invalid("from is after to") }
     list.push(Notice { unit, kind: row.read_kind(), first, last })
   })

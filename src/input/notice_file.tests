@@ -1,4 +1,4 @@
-import ./sample_files { notices_header, notices_in }
+import ./sample_files { by_number, notices_header, notices_in }
 
 test "each kind of notice is read, in the file's order, with its empty hours filled in" {
   rows = "Coal 1,out,00:00+1,00:00+1,\nGas,max,,00:00+1,0\nGas,run,00:00+1,,\nGas,run,,,1000000\n"
@@ -20,7 +20,7 @@ test "notices are read like the other files, and name units as duplicates are fo
 test "an hour's leading zero is optional" {
   expect notices_in(notices_header + "Gas,out,0:00+1,1:00+1,")
     == [Notice { unit: 0, kind: :out, first: 1, last: 2 }]
-  expect notices_in(notices_header + "Gas,out,00,01,", ["0", "1", "2"])
+  expect notices_in(notices_header + "Gas,out,00,01,", by_number)
     == [Notice { unit: 0, kind: :out, first: 0, last: 1 }]
 }
 

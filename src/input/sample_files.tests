@@ -1,6 +1,7 @@
 // Files for the readers' tests to share.
 import /src/notices { Notice }
 import /src/samples { units_header }
+import ./forecast_file { Forecast }
 import ./notice_file { read_notices }
 import ./unit_file { read_fleet }
 
@@ -12,8 +13,11 @@ pub fn fleet_problem(rows: Str, separator: Str = ",") -> Text {
 }
 
 pub const notices_header = "unit,kind,from,to,mw\n"
-pub const night: List<Text> = ["23:00", "00:00+1", "01:00+1"]
 
-pub fn notices_in(text: Str, labels: [Text] = night) -> List<Notice> {
-  read_notices(text, read_fleet(units_header + row.replace("Coal 1", "Gas") + row), labels)
+// One is from 23:00 to 01:00+1, and the other from 0 to 2.
+pub const by_clock = Forecast { first: :clock(23), demand: [0, 0, 0] }
+pub const by_number = Forecast { first: :number(0), demand: [0, 0, 0] }
+
+pub fn notices_in(text: Str, forecast: Forecast = by_clock) -> List<Notice> {
+  read_notices(text, read_fleet(units_header + row.replace("Coal 1", "Gas") + row), forecast)
 }
