@@ -2,7 +2,7 @@
 //
 // Nothing here is trusted to keep a rule: a solution only becomes a Plan by passing Plan.of.
 import ./hours
-import ./notices { Limit }
+import ./notices { Restriction }
 import ./plans { Aim, Plan, Station }
 import ./solver/programs { Constraint, Program, Term, Variable }
 import ./units { Activity, Heat, Unit }
@@ -45,9 +45,9 @@ pub fn Model.of(plan: Plan) -> Model {
   for at, unit in plan.station.fleet {
     slots = model.add_slots(plan, at)
     for hour in 0..slots.size {
-      limit = plan.station.notices.limit(at, hour)
-      model.add_timing_rules(unit, limit, slots, hour)
-      model.add_output_rules(unit, limit, slots, hour)
+      restriction = plan.station.notices.restriction(at, hour)
+      model.add_timing_rules(unit, restriction, slots, hour)
+      model.add_output_rules(unit, restriction, slots, hour)
     }
 
     model.slots.push(slots)
@@ -69,17 +69,27 @@ fn scaled(factor: Int, terms: [Term]) -> List<Term> {
   terms.map(term => Term { ..term, coefficient: factor * term.coefficient })
 }
 
-fn Model.at_most(edit self, left: [Term], right: [Term], is_exact: Bool = false) {
+fn Model.at_most(edit self, left: [Term], right: [Term]) {
+  @add_constraint(left, right, is_exact: false)
+}
+
+fn Model.exactly(edit self, left: [Term], right: [Term]) {
+  @add_constraint(left, right, is_exact: true)
+}
+
+fn Model.add_constraint(edit self, left: [Term], right: [Term], is_exact: Bool) {
   all_terms = left + scaled(-1, right)
   terms = all_terms.filter(term => term.variable != one)
-  limit = -all_terms.filter(term => term.variable == one).sum(term => term.coefficient)
-  @program.constraints.push(Constraint { terms, limit, is_exact })
+  right_side = -all_terms.filter(term => term.variable == one).sum(term => term.coefficient)
+  @program.constraints.push(Constraint { terms, right_side, is_exact })
 }
 
 fn span(unit: Unit) -> Int { unit.max_output - unit.min_output }
 
-// How far above its minimum the unit may go in an hour that has this limit.
-fn headroom(unit: Unit, limit: Limit) -> Int { (limit.most - unit.min_output).clamp(0, span(unit)) }
+// How far above its minimum the unit may go in an hour that has this restriction.
+fn headroom(unit: Unit, restriction: Restriction) -> Int {
+  (restriction.most - unit.min_output).clamp(0, span(unit))
+}
 
 fn Model.add_slots(edit self, plan: Plan, unit_index: Size) -> List<Slot> {
   (unit, schedule) = (plan.station.fleet[unit_index], plan.schedules[unit_index])
@@ -88,17 +98,18 @@ fn Model.add_slots(edit self, plan: Plan, unit_index: Size) -> List<Slot> {
   for hour, activity in schedule {
     action = orders.first_where(order => order.hour == hour)?.action
     is_running = activity is :running(_)
-    limit = plan.station.notices.limit(unit_index, hour)
-    must_run =
-      limit.must_run or (unit.state is :running(hours_on, _) and hours_on + hour < unit.min_on)
-    may_run = not limit.is_out and limit.most >= unit.min_output
+    restriction = plan.station.notices.restriction(unit_index, hour)
+    must_run = restriction.must_run
+      or (unit.state is :running(hours_on, _) and hours_on + hour < unit.min_on)
+    may_run = not restriction.is_out and restriction.most >= unit.min_output
     may_start = not (unit.state is :off(hours_off) and hours_off + hour < unit.min_off)
 
     // A start that would give no power within the forecast is of no use.
     may_start_hot = may_start and hour + unit.hot_start.warm_up < schedule.size
     may_start_cold = may_start and hour + unit.cold_start.warm_up < schedule.size
     extra = if is_running { activity.output() - unit.min_output } else { 0 }
-    (least_extra, most_extra) = (max(limit.least - unit.min_output, 0), headroom(unit, limit))
+    (least_extra, most_extra) =
+      (max(restriction.least - unit.min_output, 0), headroom(unit, restriction))
     spare = hours.spare(plan.station.rating(unit_index, hour), activity)
     slots.push(Slot {
       running: @add_variable(Int(must_run), Int(may_run), Int(is_running), :running),
@@ -149,7 +160,7 @@ fn Model.add_longer_tallies(edit self, edit slots: [Slot], reach: Int) {
 fn Model.add_sum(edit self, variables: [Size]) -> Size {
   terms = variables.flat_map(variable => times(1, variable))
   sum = @add_variable(0, @program.range(terms).1, programs.evaluate(terms, @values), :total)
-  @at_most(terms, times(1, sum), is_exact: true)
+  @exactly(terms, times(1, sum))
   sum
 }
 
@@ -209,22 +220,24 @@ fn extra_before(unit: Unit, slots: [Slot], hour: Size) -> List<Term> {
   if unit.state is :running(_, output) { times(output - unit.min_output, one) } else { [] }
 }
 
-fn Model.add_timing_rules(edit self, unit: Unit, limit: Limit, slots: [Slot], hour: Size) {
+fn Model.add_timing_rules(
+  edit self,
+  unit: Unit,
+  restriction: Restriction,
+  slots: [Slot],
+  hour: Size,
+) {
   slot = slots[hour]
   running = times(1, slot.running)
   (min_on, min_off) = (max(unit.min_on, 1), max(unit.min_off, 1))
   before = running_before(unit, slots, hour)
-  @at_most(
-    running + times(1, slot.orders.stops),
-    before + arrivals(unit, slots, hour, hour),
-    is_exact: true,
-  )
+  @exactly(running + times(1, slot.orders.stops), before + arrivals(unit, slots, hour, hour))
 
   // A unit that came on lately is running, and one that stopped lately isn't running or warming.
   @at_most(arrivals(unit, slots, hour - min_on + 1, hour), running)
   resting = stops(slots, hour - min_off + 1, hour)
   @at_most(running + warming(unit, slots, hour) + resting, times(1, one))
-  if limit.is_out { @at_most(warming(unit, slots, hour), []) }
+  if restriction.is_out { @at_most(warming(unit, slots, hour), []) }
 
   // A start is hot if the unit stopped recently enough, and otherwise cold.
   var recent = stops(slots, hour - unit.cold_after + 1, hour - min_off)
@@ -238,7 +251,13 @@ fn Model.add_timing_rules(edit self, unit: Unit, limit: Limit, slots: [Slot], ho
 }
 
 // These are worded to be tight when a unit is partly on, which is what keeps the search short.
-fn Model.add_output_rules(edit self, unit: Unit, limit: Limit, slots: [Slot], hour: Size) {
+fn Model.add_output_rules(
+  edit self,
+  unit: Unit,
+  restriction: Restriction,
+  slots: [Slot],
+  hour: Size,
+) {
   slot = slots[hour]
   ramp = min(unit.ramp, span(unit))
   edge = min(unit.edge_output() - unit.min_output, span(unit))
@@ -250,7 +269,7 @@ fn Model.add_output_rules(edit self, unit: Unit, limit: Limit, slots: [Slot], ho
   var at_edge = copy arrival
   if unit.min_on > 1 and hour + 1 < slots.size { at_edge += times(1, slots[hour + 1].orders.stops) }
 
-  room = headroom(unit, limit)
+  room = headroom(unit, restriction)
   capacity = times(room, slot.running)
   @at_most(extra + times(1, slot.spare) + scaled(max(room - edge - ramp, 0), at_edge), capacity)
   if ramp < span(unit) { @at_most(times(1, slot.spare), times(ramp, slot.running)) }
@@ -292,7 +311,7 @@ fn Model.add_hour(edit self, hour: Size, planned: hours.Hour) {
     @at_most(output(unit, slot) + times(1, slot.spare), times(1, totals.cover))
   }
 
-  @at_most(supply, times(demand, one) + times(1, totals.surplus), is_exact: true)
+  @exactly(supply, times(demand, one) + times(1, totals.surplus))
   @at_most(times(1, totals.cover), reserve)
   @totals.push(totals)
 }
@@ -330,7 +349,7 @@ pub fn Model.program_before(self, aim: Aim, end: Size) -> Program {
   var program = Program { ..@program, objective: @amount_before(aim, end) }
   for earlier in Aim.all[..Int(aim)] {
     terms = @amount(earlier)
-    program.constraints.push(Constraint { terms, limit: programs.evaluate(terms, @values) })
+    program.constraints.push(Constraint { terms, right_side: programs.evaluate(terms, @values) })
   }
 
   program

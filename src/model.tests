@@ -30,7 +30,7 @@ fn expect_plan(first: Plan, seed: Int, work: Int) {
     program.objective += times(rng.between(-5, 5), variable)
   }
 
-  values = branching.minimize(program, model.values, branching.Limits { work }).values
+  values = branching.minimize(program, model.values, branching.Budget { work }).values
   expect model.plan(values).amount(:cost) == programs.evaluate(model.amount(:cost), values)
 }
 
@@ -95,8 +95,8 @@ test "a long warm-up that's counted by tallies stays out of an outage" {
   outage = Notices.of([notice(:out, 70, 70)])
   station = Station { fleet: [unit], demand: List.filled(300, 1), notices: outage }
   model = Model.of(Plan.of(station, [List.filled(300, Activity.off)]) else panic("it's off"))
-  limits = branching.Limits { work: 200_000_000 }
-  values = branching.minimize(model.program_for(:shortfall), model.values, limits).values
+  budget = branching.Budget { work: 200_000_000 }
+  values = branching.minimize(model.program_for(:shortfall), model.values, budget).values
   expect model.plan(values).orders_before(0, 300)
     == [plans.Order { hour: 71, action: :start(:cold) }]
 }

@@ -35,15 +35,15 @@ pub spec fn is_lowest_max(most: Int, own: Int, list: [Notice], unit: Int, hour: 
     })
 }
 
-// The limit that these notices come to, when they're applied one after another.
-spec fn limit_from(list: [Notice], unit: Int, hour: Int) -> Limit {
+// The restriction that these notices come to, when they're applied one after another.
+spec fn restriction_from(list: [Notice], unit: Int, hour: Int) -> Restriction {
   claim every activity: Activity {
     result.allows(activity) == keeps_notices_at(list, unit, hour, activity)
   }
 
   claim is_lowest_max(result.most, 1_000_000, list, unit, hour)
 
-  last = list.last() else return Limit {}
-  earlier = limit_from(list[..list.size - 1], unit, hour)
+  last = list.last() else return Restriction {}
+  earlier = restriction_from(list[..list.size - 1], unit, hour)
   if applies(last, unit, hour) { earlier.tightened(last.kind) } else { earlier }
 }

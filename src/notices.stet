@@ -10,14 +10,14 @@ pub data Notice { unit: Size, kind: Kind, first: Size, last: Size }
 
 // All that the notices ask of one unit in one hour. `least` and `most` are for its output if it
 // runs.
-pub data Limit {
+pub data Restriction {
   is_out: Bool = false,
   must_run: Bool = false,
   least: Megawatts = 0,
   most: Megawatts = 1_000_000,
 }
 
-pub fn Limit.allows(self, activity: Activity) -> Bool {
+pub fn Restriction.allows(self, activity: Activity) -> Bool {
   match activity {
     :off => not @must_run
     :warming => not @must_run and not @is_out
@@ -25,72 +25,73 @@ pub fn Limit.allows(self, activity: Activity) -> Bool {
   }
 }
 
-fn Limit.tightened(self, kind: Kind) -> Limit {
+fn Restriction.tightened(self, kind: Kind) -> Restriction {
   match kind {
-    :out => Limit { ..self, is_out: true }
-    :max(megawatts) => Limit { ..self, most: min(@most, megawatts) }
-    :run(megawatts) => Limit { ..self, must_run: true, least: max(@least, megawatts else 0) }
+    :out => Restriction { ..self, is_out: true }
+    :max(megawatts) => Restriction { ..self, most: min(@most, megawatts) }
+    :run(megawatts) => Restriction { ..self, must_run: true, least: max(@least, megawatts else 0) }
   }
 }
 
 pub type Notices {
   pub readonly list: List<Notice>,
-  limits: List<List<Limit>>,  // by unit and then by hour, as far as any notice reaches
+  restrictions: List<List<Restriction>>,  // by unit and then by hour, as far as any notice reaches
 }
   claim every unit: Size, hour: Size {
-    look_up(@limits, unit, hour) == limit_from(@list, unit, hour)
+    look_up(@restrictions, unit, hour) == restriction_from(@list, unit, hour)
   }
 
 pub fn Notices.of(list: [Notice]) -> Notices {
   claim result.list == list
 
-  var limits = List<List<Limit>>()
-  for notice in list { add_notice(edit limits, notice) }
+  var restrictions = List<List<Restriction>>()
+  for notice in list { add_notice(edit restrictions, notice) }
 
-  Notices { list, limits }
+  Notices { list, restrictions }
 }
 
-fn add_notice(edit limits: List<List<Limit>>, notice: Notice) {
+fn add_notice(edit restrictions: List<List<Restriction>>, notice: Notice) {
   claim every unit: Size, hour: Size {
-    before = look_up(old limits, unit, hour)
-    look_up(limits, unit, hour)
+    before = look_up(old restrictions, unit, hour)
+    look_up(restrictions, unit, hour)
       == if applies(notice, unit, hour) { before.tightened(notice.kind) } else { before }
   }
 
-  limits.grow_to(notice.unit + 1, [])
-  edit by_hour = limits[notice.unit]
-  by_hour.grow_to(notice.last + 1, Limit {})
+  restrictions.grow_to(notice.unit + 1, [])
+  edit by_hour = restrictions[notice.unit]
+  by_hour.grow_to(notice.last + 1, Restriction {})
   spec grown = by_hour
   for hour in notice.first..notice.last + 1 {
     invariant by_hour.size == grown.size
-    invariant every at, limit in by_hour {
-      limit == if notice.first <= at < hour { grown[at].tightened(notice.kind) } else { grown[at] }
+    invariant every at, restriction in by_hour {
+      restriction
+        == if notice.first <= at < hour { grown[at].tightened(notice.kind) } else { grown[at] }
     }
 
     by_hour[hour] = by_hour[hour].tightened(notice.kind)
   }
 }
 
-fn look_up(limits: [List<Limit>], unit: Size, hour: Size) -> Limit {
-  by_hour = limits.get(unit) else return Limit {}
-  by_hour.get(hour) else Limit {}
+fn look_up(restrictions: [List<Restriction>], unit: Size, hour: Size) -> Restriction {
+  by_hour = restrictions.get(unit) else return Restriction {}
+  by_hour.get(hour) else Restriction {}
 }
 
-pub fn Notices.limit(self, unit: Size, hour: Size) -> Limit {
+pub fn Notices.restriction(self, unit: Size, hour: Size) -> Restriction {
   claim every activity: Activity {
     result.allows(activity) == keeps_notices_at(@list, unit, hour, activity)
   }
 
   claim is_lowest_max(result.most, 1_000_000, @list, unit, hour)
 
-  look_up(@limits, unit, hour)
+  look_up(@restrictions, unit, hour)
 }
 
 pub fn Notices.allow(self, unit: Size, schedule: [Activity]) -> Bool {
   claim result == keeps_notices(@list, unit, schedule)
 
   for hour, activity in schedule {
-    if not @limit(unit, hour).allows(activity) { return false }
+    if not @restriction(unit, hour).allows(activity) { return false }
   }
 
   true

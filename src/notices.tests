@@ -2,8 +2,9 @@ import ./samples { schedule }
 
 // What a unit may still do, of a few things, in an hour that has all of these notices.
 fn allowed(kinds: [Kind]) -> List<Activity> {
-  limit = Notices.of(kinds.map(kind => Notice { unit: 0, kind, first: 0, last: 0 })).limit(0, 0)
-  schedule("- w 0 9 10 11 1000000").filter(activity => limit.allows(activity))
+  restriction =
+    Notices.of(kinds.map(kind => Notice { unit: 0, kind, first: 0, last: 0 })).restriction(0, 0)
+  schedule("- w 0 9 10 11 1000000").filter(activity => restriction.allows(activity))
 }
 
 test "each kind of notice rules out just what it says" {
@@ -23,5 +24,5 @@ test "where notices overlap, all of them apply" {
 test "a notice is for its own unit, from its first hour to its last" {
   notices = Notices.of([Notice { unit: 1, kind: :out, first: 2, last: 3 }])
   (unit, hour) = (each(0..3), each(0..6))
-  expect notices.limit(unit, hour) == Limit { is_out: unit == 1 and 2 <= hour <= 3 }
+  expect notices.restriction(unit, hour) == Restriction { is_out: unit == 1 and 2 <= hour <= 3 }
 }

@@ -33,28 +33,28 @@ spec fn is_outlook(prospects: [Prospect], station: Station, unit_index: Size, fi
   prospects.size > 0
     and prospects[prospects.size - 1] == end_of_forecast
     and every hour in first..prospects.size - 1 {
-      limit = station.notices.limit(unit_index, hour)
-      comes_first(prospects[hour..], unit, limit)
+      restriction = station.notices.restriction(unit_index, hour)
+      comes_first(prospects[hour..], unit, restriction)
     }
 }
 
-spec fn comes_first(ahead: [Prospect], unit: Unit, limit: Limit) -> Bool {
+spec fn comes_first(ahead: [Prospect], unit: Unit, restriction: Restriction) -> Bool {
   ahead.size > 1
-    and prospect_before(unit, limit, ahead[1..]) returns _
-    and prospect_before(unit, limit, ahead[1..]) == ahead[0]
+    and prospect_before(unit, restriction, ahead[1..]) returns _
+    and prospect_before(unit, restriction, ahead[1..]) == ahead[0]
 }
 
 // If one hour's activity leads to a state that can keep the notices, so can the state before it.
 proof fn allows_step(
   unit: Unit,
-  limit: Limit,
+  restriction: Restriction,
   ahead: [Prospect],
   state: State,
   activity: Activity,
   next: State,
 ) {
-  require comes_first(ahead, unit, limit)
-  require limit.allows(activity)
+  require comes_first(ahead, unit, restriction)
+  require restriction.allows(activity)
   require unit.next_state(state, activity) returns _ and unit.next_state(state, activity) == next
   require can_keep(unit, ahead[1..], next)
   claim can_keep(unit, ahead, state)
@@ -81,7 +81,7 @@ proof fn allows_schedule(
 
   if hour < prospects.size - 1 and unit.next_state(state, schedule[hour]) is some(next) {
     allows_schedule(prospects, station, unit_index, schedule, hour + 1, next)
-    limit = station.notices.limit(unit_index, hour)
-    allows_step(unit, limit, prospects[hour..], state, schedule[hour], next)
+    restriction = station.notices.restriction(unit_index, hour)
+    allows_step(unit, restriction, prospects[hour..], state, schedule[hour], next)
   }
 }

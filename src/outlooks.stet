@@ -4,7 +4,7 @@
 // unit's figures are.
 part outlook_rules
 
-import ./notices { Limit }
+import ./notices { Restriction }
 import ./plans { Station }
 import ./units { Activity, Heat, State, Unit }
 
@@ -41,22 +41,22 @@ pub fn outlook(station: Station, unit_index: Size, hour_count: Size) -> List<Pro
     invariant prospects.size == hour_count + 1 and is_outlook(prospects, station, unit_index, hour)
 
     prospects[hour] =
-      prospect_before(unit, station.notices.limit(unit_index, hour), prospects[hour + 1..])
+      prospect_before(unit, station.notices.restriction(unit_index, hour), prospects[hour + 1..])
   }
 
   prospects
 }
 
-fn prospect_before(unit: Unit, limit: Limit, later: [Prospect]) -> Prospect {
+fn prospect_before(unit: Unit, restriction: Restriction, later: [Prospect]) -> Prospect {
   next = later[0]
-  window = window_before(unit, limit, next)
-  can_start_hot = can_order(unit, :hot, limit, window, later)
-  can_start_cold = can_order(unit, :cold, limit, window, later)
+  window = window_before(unit, restriction, next)
+  can_start_hot = can_order(unit, :hot, restriction, window, later)
+  can_start_cold = can_order(unit, :cold, restriction, window, later)
   Prospect {
     window,
-    can_stop: limit.allows(:off) and can_keep(unit, later, :off(1)),
-    until_run: if limit.must_run { 0 } else { next.until_run + 1 },
-    until_out: if limit.is_out { 0 } else { next.until_out + 1 },
+    can_stop: restriction.allows(:off) and can_keep(unit, later, :off(1)),
+    until_run: if restriction.must_run { 0 } else { next.until_run + 1 },
+    until_out: if restriction.is_out { 0 } else { next.until_out + 1 },
     until_hot_start: if can_start_hot { 0 } else { next.until_hot_start + 1 },
     until_cold_start: if can_start_cold { 0 } else { next.until_cold_start + 1 },
   }
@@ -64,8 +64,8 @@ fn prospect_before(unit: Unit, limit: Limit, later: [Prospect]) -> Prospect {
 
 // A unit that runs in this hour has to run on in the next, or else stop. One window is enough for
 // both: if any unit may run on, then so may one that could stop, by idling at its minimum.
-fn window_before(unit: Unit, limit: Limit, next: Prospect) -> Window? {
-  if limit.is_out { return none }
+fn window_before(unit: Unit, restriction: Restriction, next: Prospect) -> Window? {
+  if restriction.is_out { return none }
   stopping = Window {
     low: unit.min_output,
     high: unit.edge_output(),
@@ -83,7 +83,10 @@ fn window_before(unit: Unit, limit: Limit, next: Prospect) -> Window? {
     window = running_on.joined(window else running_on)
   }
 
-  (try window).within(max(unit.min_output, limit.least), min(unit.max_output, limit.most))
+  (try window).within(
+    max(unit.min_output, restriction.least),
+    min(unit.max_output, restriction.most),
+  )
 }
 
 fn Window.joined(self, other: Window) -> Window {
@@ -94,11 +97,17 @@ fn Window.joined(self, other: Window) -> Window {
   }
 }
 
-// Whether a start may be ordered in the hour that has this limit and this window.
-fn can_order(unit: Unit, heat: Heat, limit: Limit, window: Window?, later: [Prospect]) -> Bool {
+// Whether a start may be ordered in the hour that has this restriction and this window.
+fn can_order(
+  unit: Unit,
+  heat: Heat,
+  restriction: Restriction,
+  window: Window?,
+  later: [Prospect],
+) -> Bool {
   warm_up = unit.start(heat).warm_up
   if warm_up == 0 { return outputs(unit, window, :warming(0)) is not none }
-  limit.allows(:warming) and can_keep(unit, later, :warming(warm_up - 1))
+  restriction.allows(:warming) and can_keep(unit, later, :warming(warm_up - 1))
 }
 
 // The part of an hour's window that the unit can reach from `state`, if it runs in that hour.

@@ -16,7 +16,7 @@ pub fn Station.rating(self, unit_index: Size, hour: Size) -> Rating {
 
   unit = @fleet[unit_index]
   Rating {
-    max_output: min(unit.max_output, @notices.limit(unit_index, hour).most),
+    max_output: min(unit.max_output, @notices.restriction(unit_index, hour).most),
     ramp: unit.ramp,
   }
 }

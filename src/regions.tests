@@ -10,7 +10,7 @@ test "a search of a region changes nothing outside it" (seed: u32) {
   model = Model.of(plan)
   region = choose(plan, :cost, 1 + seed % 6, edit rng)
   program = region.confine(model, model.blended_program(:shortfall))
-  answer = branching.minimize(program, model.values, branching.Limits { work: 200_000 })
+  answer = branching.minimize(program, model.values, branching.Budget { work: 200_000 })
   for unit, schedule in model.plan(answer.values).schedules {
     for hour, activity in schedule {
       before = plan.schedules[unit][hour]

@@ -4,7 +4,7 @@ import ./merit_order
 import ./model { Model }
 import ./plans { Aim, Plan, Station }
 import ./regions
-import ./solver/branching { Answer, Ending, Limits }
+import ./solver/branching { Answer, Ending, Budget }
 
 // `endings` has one for each aim. No plan has less of that aim than its bound, unless it has more
 // than `plan` of an earlier one. It's finished only if every part of that aim's search was.
@@ -52,8 +52,8 @@ fn search_roughly(edit plan: Plan, work: Int) {
   claim plan.station == old plan.station
 
   model = Model.of(plan)
-  limits = Limits { work, precision: rough_precision }
-  answer = branching.minimize(model.blended_program(:shortfall), model.values, limits)
+  budget = Budget { work, precision: rough_precision }
+  answer = branching.minimize(model.blended_program(:shortfall), model.values, budget)
   _ = keep_better(edit plan, model.plan(answer.values))
 }
 
@@ -91,8 +91,8 @@ fn search_whole(edit plan: Plan, aim: Aim, work: Int) -> Ending {
 
 // Searches for the least of `aim` in the hours before `end`, starting from the model's own plan.
 pub fn search_before(model: Model, aim: Aim, end: Size, work: Int) -> Answer {
-  limits = Limits { work, precision: precision(aim) }
-  branching.minimize(model.program_before(aim, end), model.values, limits)
+  budget = Budget { work, precision: precision(aim) }
+  branching.minimize(model.program_before(aim, end), model.values, budget)
 }
 
 // Replans one region after another. They grow while they're quick to search, and shrink if not.
@@ -101,14 +101,14 @@ fn search_regions(edit plan: Plan, aim: Aim, bound: Int, work: Int) -> Bool {
   claim plan.station == old plan.station
 
   var model = Model.of(plan), rng = random.new(1), work_left = work, size = first_region_size
-  limits = Limits { work: min(work, work_per_region), precision: region_precision }
+  budget = Budget { work: min(work, work_per_region), precision: region_precision }
   whole_size = plan.station.fleet.size * plan.station.demand.size
   while work_left > 0 and size < whole_size and not is_close(plan, aim, bound) {
     invariant plan.station == old plan.station and model.station == plan.station
 
     region = regions.choose(plan, aim, size, edit rng)
     program = region.confine(model, model.blended_program(aim))
-    answer = branching.minimize(program, model.values, limits)
+    answer = branching.minimize(program, model.values, budget)
     if keep_better(edit plan, model.plan(answer.values)) { model = Model.of(plan) }
 
     work_left -= answer.work

@@ -3,7 +3,7 @@ import unicode
 import ./excerpts { Excerpt }
 import ./hours { Hour }
 import ./money
-import ./notices { Kind, Limit }
+import ./notices { Kind, Restriction }
 import ./plans { Action, Aim, Cost, Plan, Station }
 import ./solver/branching { Ending }
 import ./units { Activity, Unit }
@@ -55,7 +55,7 @@ fn hourly_table(plan: Plan, shown: [Hour], labels: [Text]) -> Text {
     balance = hour.balance
     var row: List<Text> = [labels[at], "{balance.demand}"]
     for unit, activity in plan.activities(at) {
-      row.push(activity_text(activity, plan.station.notices.limit(unit, at)))
+      row.push(activity_text(activity, plan.station.notices.restriction(unit, at)))
     }
 
     row.append(["{balance.output}", "{balance.shortfall}", "{balance.surplus}"])
@@ -66,9 +66,9 @@ fn hourly_table(plan: Plan, shown: [Hour], labels: [Text]) -> Text {
   unicode.format_table(rows, alignments)
 }
 
-fn activity_text(activity: Activity, limit: Limit) -> Text {
+fn activity_text(activity: Activity, restriction: Restriction) -> Text {
   match activity {
-    :off => if limit.is_out { "out" } else { "-" }
+    :off => if restriction.is_out { "out" } else { "-" }
     :warming => "warm"
     :running(output) => "{output}"
   }

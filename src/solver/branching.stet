@@ -4,7 +4,8 @@
 import ./programs { Program, Variable }
 import ./simplex { Simplex }
 
-pub data Limits {
+// How hard a search tries.
+pub data Budget {
   work: Int,
   // With this, the search ignores a solution that would gain less than one part in so many.
   precision: Int? = none,
@@ -23,19 +24,19 @@ pub data Ending { bound: Int, is_finished: Bool }
 pub data Answer { values: List<Int>, ending: Ending, work: Int }
 
 // Returns `start`, which has to be a solution, or a better one.
-pub fn minimize(take program: Program, start: [Int], limits: Limits) -> Answer {
+pub fn minimize(take program: Program, start: [Int], budget: Budget) -> Answer {
   require program.allows(start)
 
   setup_work = 100 * (program.variables.size + program.constraints.size)
   reduction = program.reduce()
-  var search = Search.new(reduction, reduction.kept.map(at => start[at]), limits)
+  var search = Search.new(reduction, reduction.kept.map(at => start[at]), budget)
   bound = search.run()
 
   var values = copy start
   for at, original in reduction.kept { values[original] = search.best[at] }
   ending = Ending {
     bound: bound + reduction.offset,
-    is_finished: search.simplex.work < limits.work,
+    is_finished: search.simplex.work < budget.work,
   }
 
   Answer { values, ending, work: setup_work + search.simplex.work }
@@ -63,7 +64,7 @@ type Average { sum: F64 = 0.0, count: Int = 0 }
 type Search {
   program: Program,
   offset: Int,  // the part of the objective that the reduction took out
-  limits: Limits,
+  budget: Budget,
   simplex: Simplex,
   best: List<Int>,
   best_objective: Int,
@@ -74,13 +75,13 @@ type Search {
   overall_rise: Average = Average {},
 }
 
-fn Search.new(reduction: programs.Reduction, take start: List<Int>, limits: Limits) -> Search {
+fn Search.new(reduction: programs.Reduction, take start: List<Int>, budget: Budget) -> Search {
   program = reduction.program
   root = Node { branches: [], bound: program.range(program.objective).0, estimate: 0.0 }
   Search {
     program,
     offset: reduction.offset,
-    limits,
+    budget,
     simplex: Simplex.new(program),
     best_objective: programs.evaluate(program.objective, start),
     best: start,
@@ -92,7 +93,7 @@ fn Search.new(reduction: programs.Reduction, take start: List<Int>, limits: Limi
 
 // Dives from the most promising open node, again and again, and returns the bound that's left.
 fn Search.run(edit self) -> Int {
-  while @simplex.work < @limits.work and @open.pop(comes_first) is some(node) { @dive(node) }
+  while @simplex.work < @budget.work and @open.pop(comes_first) is some(node) { @dive(node) }
 
   var bound = min(@best_objective, @closed_bound)
   for node in @open.unordered() { bound = min(bound, node.bound) }
@@ -116,15 +117,15 @@ const dead_ends_per_dive = 8
 
 // The highest objective that's still worth finding.
 fn Search.cutoff(self) -> Int {
-  @best_objective - 1 - tolerance(@best_objective + @offset, @limits.precision)
+  @best_objective - 1 - tolerance(@best_objective + @offset, @budget.precision)
 }
 
 // Closes the node, or returns its two halves, with the one to visit next at the end.
 fn Search.visit(edit self, node: Node) -> List<Node> {
-  if node.bound > @cutoff() or @simplex.work >= @limits.work { return @close(node.bound) }
+  if node.bound > @cutoff() or @simplex.work >= @budget.work { return @close(node.bound) }
 
   @move_to(node)
-  outcome = @simplex.solve(F64(@cutoff()), @limits.work)
+  outcome = @simplex.solve(F64(@cutoff()), @budget.work)
   if outcome is :infeasible { return [] }
 
   estimate = @simplex.lower_bound()

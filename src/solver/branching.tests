@@ -3,7 +3,7 @@ import ./samples { least_objective, small_program }
 
 test "it finds the least objective, and shows that it's the least" (seed: u32) {
   (program, start) = small_program(seed)
-  answer = minimize(program, start, Limits { work: Int.max_value() })
+  answer = minimize(program, start, Budget { work: Int.max_value() })
   expect program.allows(answer.values)
   expect least_objective(program) == programs.evaluate(program.objective, answer.values)
   expect least_objective(program) == answer.ending.bound
@@ -11,7 +11,7 @@ test "it finds the least objective, and shows that it's the least" (seed: u32) {
 
 test "a search that's cut short has a solution, and a true bound" (seed: u32, work: u16) {
   (program, start) = small_program(seed)
-  answer = minimize(program, start, Limits { work: work % 4000, precision: 1 + seed % 30 })
+  answer = minimize(program, start, Budget { work: work % 4000, precision: 1 + seed % 30 })
   expect program.allows(answer.values)
   expect programs.evaluate(program.objective, answer.values)
     <= programs.evaluate(program.objective, start)
@@ -22,7 +22,7 @@ test "a search that's cut short has a solution, and a true bound" (seed: u32, wo
 fn expect_little_held(program: Program, start: [Int]) {
   work = 1_000_000
   reduction = program.reduce()
-  var search = Search.new(reduction, reduction.kept.map(at => start[at]), Limits { work })
+  var search = Search.new(reduction, reduction.kept.map(at => start[at]), Budget { work })
   _ = search.run()
   expect search.open.unordered().sum(node => node.branches.size) <= work / 10
 }
@@ -32,7 +32,7 @@ test "a dive that moves two variables a step at a time doesn't fill memory" {
   terms = List.filled_by(3, variable => Term { coefficient: [2, -2, 1][variable], variable })
   program = Program {
     variables: [1_000_000, 1_000_000, 1].map(high => Variable { low: 0, high }),
-    constraints: [Constraint { terms, limit: 1, is_exact: true }],
+    constraints: [Constraint { terms, right_side: 1, is_exact: true }],
     objective: [terms[2]],
   }
 

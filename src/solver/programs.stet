@@ -5,8 +5,8 @@ pub data Variable { low: Int, high: Int, rank: Int = 0 }
 
 pub data Term { coefficient: Int, variable: Size }
 
-// The sum of the terms has to be at most the limit, or exactly that. No variable comes twice.
-pub data Constraint { terms: List<Term>, limit: Int, is_exact: Bool = false }
+// The sum of the terms has to be at most `right_side`, or exactly that. No variable comes twice.
+pub data Constraint { terms: List<Term>, right_side: Int, is_exact: Bool = false }
 
 // The aim is the least sum of the `objective` terms.
 pub data Program {
@@ -26,7 +26,7 @@ pub fn Program.allows(self, values: [Int]) -> Bool {
 
   @constraints.all(constraint => {
     sum = evaluate(constraint.terms, values)
-    if constraint.is_exact { sum == constraint.limit } else { sum <= constraint.limit }
+    if constraint.is_exact { sum == constraint.right_side } else { sum <= constraint.right_side }
   })
 }
 
@@ -60,9 +60,9 @@ fn Program.narrow(edit self) -> Bool {
     (least, most) = @range(constraint.terms)
     for term in constraint.terms {
       edit variable = @variables[term.variable]
-      has_changed |= variable.narrow(term.coefficient, constraint.limit - least)
+      has_changed |= variable.narrow(term.coefficient, constraint.right_side - least)
       if constraint.is_exact {
-        has_changed |= variable.narrow(-term.coefficient, most - constraint.limit)
+        has_changed |= variable.narrow(-term.coefficient, most - constraint.right_side)
       }
     }
   }
@@ -111,11 +111,11 @@ pub fn Program.reduce(take self) -> Reduction {
 
   for constraint in @constraints {
     (least, most) = @range(constraint.terms)
-    if least == most or (not constraint.is_exact and most <= constraint.limit) { continue }
+    if least == most or (not constraint.is_exact and most <= constraint.right_side) { continue }
     (terms, constant) = @renumber(constraint.terms, numbers)
     program.constraints.push(Constraint {
       terms,
-      limit: constraint.limit - constant,
+      right_side: constraint.right_side - constant,
       is_exact: constraint.is_exact,
     })
   }

@@ -4,7 +4,7 @@ fn one_constraint(is_exact: Bool) -> Program {
   terms: List<Term> = [Term { coefficient: 2, variable: 0 }, Term { coefficient: 7, variable: 1 }]
   Program {
     variables: [Variable { low: 0, high: 9 }, Variable { low: 0, high: 1 }],
-    constraints: [Constraint { terms, limit: 6, is_exact }],
+    constraints: [Constraint { terms, right_side: 6, is_exact }],
   }
 }
 

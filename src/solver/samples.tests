@@ -16,8 +16,8 @@ pub fn small_program(seed: Int) -> (Program, List<Int>) {
     terms = random_terms(edit rng)
     is_exact = rng.chance(0.2)
     room = if is_exact { 0 } else { rng.between(0, 6) }
-    limit = programs.evaluate(terms, solution) + room
-    program.constraints.push(Constraint { terms, limit, is_exact })
+    right_side = programs.evaluate(terms, solution) + room
+    program.constraints.push(Constraint { terms, right_side, is_exact })
   }
 
   program.objective = random_terms(edit rng)

@@ -82,13 +82,13 @@ fn Simplex.add_row(edit self, program: Program, constraint: programs.Constraint)
   }
 
   least = if constraint.is_exact {
-    constraint.limit
+    constraint.right_side
   } else {
-    min(program.range(constraint.terms).0, constraint.limit)
+    min(program.range(constraint.terms).0, constraint.right_side)
   }
 
   @variables.push(Variable {
-    low: F64(at_origin - constraint.limit) / largest,
+    low: F64(at_origin - constraint.right_side) / largest,
     high: F64(at_origin - least) / largest,
     is_basic: true,
   })

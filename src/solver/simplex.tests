@@ -19,7 +19,7 @@ fn expect_solved(edit simplex: Simplex, program: Program) {
   }
 
   for constraint in program.constraints {
-    excess = sum_at(simplex, constraint.terms) - F64(constraint.limit)
+    excess = sum_at(simplex, constraint.terms) - F64(constraint.right_side)
     expect (if constraint.is_exact { excess.abs() } else { excess }) < 1e-6
   }
 
