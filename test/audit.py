@@ -8,16 +8,14 @@ import re
 import subprocess
 from collections import namedtuple
 from decimal import Decimal
-from itertools import groupby
 from pathlib import Path
+
+from sheet_checks import Cut, check_sheet, read_sheet
 
 EXAMPLE = Path(__file__).resolve().parent.parent / "example"
 
 # The forecasts that are written here number their hours from 0, so these hours are also their labels.
 Notice = namedtuple("Notice", "unit kind first last mw")
-
-# A sheet that has only the first `end` hours of the sheet `whole`.
-Cut = namedtuple("Cut", "whole end")
 
 
 def read_rows(path):
@@ -26,223 +24,6 @@ def read_rows(path):
             {key: cell if key in ("name", "state", "hour") else Decimal(cell) for key, cell in row.items()}
             for row in csv.DictReader(file)
         ]
-
-
-def audit_outputs(unit, cells):
-    """Checks the megawatts in one column of the sheet, and returns the costs of fuel and of running."""
-    outputs = [int(cell) if cell.isdigit() else None for cell in cells]
-    edge = max(unit["ramp_mw"], unit["min_mw"])
-    first = unit["output_mw"] if unit["state"] == "on" else None
-    fuel, running = 0, 0
-    for before, now in zip([first] + outputs, outputs):
-        if now is not None:
-            assert unit["min_mw"] <= now <= unit["max_mw"]
-            fuel += now * unit["cost_per_mwh"]
-            running += unit["cost_per_hour"]
-        limit = edge if None in (before, now) else unit["ramp_mw"]
-        assert abs((now or 0) - (before or 0)) <= limit
-    return fuel, running
-
-
-def audit_spells(unit, cells, hour_count):
-    """Checks a column's spells of being on, off or warming, and returns its starts' cost and its orders."""
-    state = unit["state"]
-    length = 0 if state == "ready_in" else unit["hours"]
-    warm_up, hour, cost, orders = unit["hours"], 0, 0, []
-    for kind, spell in groupby({"-": "off", "out": "off", "warm": "ready_in"}.get(cell, "on") for cell in cells):
-        if kind != state:
-            if state == "on":
-                assert kind == "off" and length >= unit["min_on"]
-                orders.append((hour, "stop"))
-            elif state == "off":
-                assert length >= unit["min_off"]
-                heat = "cold" if length >= unit["cold_after"] else "hot"
-                warm_up = unit[f"{heat}_warm_up"]
-                assert (kind == "on") == (warm_up == 0)
-                assert hour + warm_up < hour_count
-                cost += unit[f"{heat}_cost"]
-                orders.append((hour, f"{heat} start, on " + (f"in {warm_up} h" if warm_up else "at once")))
-            else:
-                assert kind == "on" and length == warm_up
-            state, length = kind, 0
-        hours = len(list(spell))
-        length += hours
-        hour += hours
-    assert state != "ready_in" or length <= warm_up
-    return cost, orders
-
-
-def notices_for(notices, unit, hour):
-    return [notice for notice in notices or [] if notice.unit == unit["name"] and notice.first <= hour <= notice.last]
-
-
-def keeps(notice, cell):
-    if notice.kind == "out":
-        return cell == "out"
-    if notice.kind == "max":
-        return not cell.isdigit() or int(cell) <= notice.mw
-    return cell.isdigit() and int(cell) >= (notice.mw or 0)
-
-
-def audit_notices(units, notices, rows):
-    """Checks that each cell keeps its notices, and says `out` only in an outage."""
-    for at, unit in enumerate(units):
-        for hour, row in enumerate(rows):
-            applying = notices_for(notices, unit, hour)
-            assert all(keeps(notice, row[2 + at]) for notice in applying)
-            assert (row[2 + at] == "out") == any(notice.kind == "out" for notice in applying)
-
-
-def notice_line(notice, forecast):
-    run = "must run" if notice.mw is None else f"must run at {notice.mw} MW or more"
-    words = {"out": "out", "max": f"at most {notice.mw} MW", "run": run}[notice.kind]
-    return [notice.unit, f"{forecast[notice.first]['hour']} to {forecast[notice.last]['hour']}", words]
-
-
-def derated(unit, notices, hour):
-    limits = [notice.mw for notice in notices_for(notices, unit, hour) if notice.kind == "max"]
-    return {**unit, "max_mw": min([unit["max_mw"], *limits])}
-
-
-def trips(units, cells):
-    """For each running unit, its output and what the others could add within the hour."""
-    running = [(unit, int(cell)) for unit, cell in zip(units, cells) if cell.isdigit()]
-    spare = [int(min(unit["max_mw"] - output, unit["ramp_mw"])) for unit, output in running]
-    return [(output, sum(spare[:at] + spare[at + 1:])) for at, (_, output) in enumerate(running)]
-
-
-def audit_hours(units, forecast, notices, rows, not_covered, with_surplus, not_secure):
-    """Checks each hour's row and notes, and returns the shortfall, the surplus and the missing reserve."""
-    assert [row[0] for row in rows] == [hour["hour"] for hour in forecast]
-    assert not_covered == [[row[0], f"{row[-3]} MW short"] for row in rows if row[-3] != "0"]
-    assert with_surplus == [[row[0], f"{row[-2]} MW over demand"] for row in rows if row[-2] != "0"]
-    assert [line[0] for line in not_secure] == [row[0] for row in rows if row[-1] == "NO"]
-
-    reasons, missing_reserve = dict(not_secure), 0
-    for at, (label, demand, *cells, output, short, surplus, secure) in enumerate(rows):
-        assert len(cells) == len(units)
-        assert int(output) + int(short) == int(demand) == forecast[at]["demand_mw"]
-        assert int(output) + int(surplus) == sum(int(cell) for cell in cells if cell.isdigit())
-        assert min(int(short), int(surplus)) == 0
-
-        all_trips = trips([derated(unit, notices, at) for unit in units], cells)
-        missing = max([0] + [lost - cover for lost, cover in all_trips])
-        assert secure == ("yes" if short == "0" and missing == 0 else "NO")
-        if missing > 0:
-            assert reasons[label] in [
-                f"a trip could lose {lost} MW, and the other units can add {cover}"
-                for lost, cover in all_trips
-                if lost - cover == missing
-            ]
-        elif short != "0":
-            assert reasons[label] == "demand isn't met"
-        missing_reserve += missing
-    return sum(int(row[-3]) for row in rows), sum(int(row[-2]) for row in rows), missing_reserve
-
-
-def audit_units(units, rows, orders, costs, hour_count):
-    """Checks each unit's column, the orders and the table of costs, and returns the total."""
-    fuel, running, starts, expected_orders = 0, 0, 0, []
-    for at, unit in enumerate(units):
-        cells = [row[2 + at] for row in rows]
-        unit_fuel, unit_running = audit_outputs(unit, cells)
-        unit_starts, unit_orders = audit_spells(unit, cells, hour_count)
-        fuel, running, starts = fuel + unit_fuel, running + unit_running, starts + unit_starts
-        expected_orders += [(hour, at, words) for hour, words in unit_orders]
-    assert orders == [[rows[hour][0], units[at]["name"], words] for hour, at, words in sorted(expected_orders)]
-
-    total = fuel + running + starts
-    parts = {"Fuel for output": fuel, "Hours of running": running, "Starts": starts, "Total cost": total}
-    assert costs == [[name, f"{cost:,.2f}"] for name, cost in parts.items()]
-    return total
-
-
-PROVISOS = {
-    "shortfall": "",
-    "surplus": " without more shortfall",
-    "missing reserve": " without more shortfall or surplus",
-    "cost": " without more shortfall, surplus or missing reserve",
-}
-
-# A search that ends by itself with a gap gives no advice, but none of the stations here has one.
-SEARCH_LONGER = "A higher --effort searches longer"
-
-
-def audit_verdicts(amounts, lines, may_move):
-    """Checks that each amount but 0 has its line. Whether a better plan exists isn't known here."""
-    unmet = [(aim, amount) for aim, amount in zip(PROVISOS, amounts) if amount > 0]
-    for (aim, amount), line in zip(unmet, lines, strict=True):
-        subject = f"The {aim} of " + (f"{amount:,.2f} " if aim == "cost" else f"{amount:,} MWh ")
-        assert line.startswith(subject)
-        verdict = line.removeprefix(subject)
-        settled = "is within 0.01% of the least possible" if aim == "cost" else "is unavoidable"
-        if verdict != f"{settled}{PROVISOS[aim]}.":
-            advice = "Any cut would add as much or more to the later hours" if aim in may_move else SEARCH_LONGER
-            bound = re.fullmatch(rf"might be cut, but not below (\S+)( MWh)?{PROVISOS[aim]}\. {advice}\.", verdict)
-            assert bound and 0 <= Decimal(bound[1].replace(",", "")) < amount
-
-
-def table(lines):
-    return [re.split(r"  +", line) for line in lines]
-
-
-def section(lines, title):
-    assert lines[0] == (title if lines[1:] else f"{title}: none")
-    return table(lines[1:])
-
-
-def audit_cut(cut, hour_count, rows, orders, verdicts):
-    """Checks a sheet that ends early against the whole one, and returns its lines on megawatt-hours."""
-    whole_hourly, whole_orders, *_, whole_verdicts = [part.splitlines() for part in cut.whole.split("\n\n")]
-    assert rows == table(whole_hourly[2:2 + cut.end])
-    shown = {row[0] for row in rows}
-    assert orders == [order for order in section(whole_orders, "Orders") if order[0] in shown]
-
-    on_megawatts = [line for line in verdicts if not line.startswith("The cost of ")]
-    assert verdicts == on_megawatts + [
-        re.sub(r"^The cost of \S+", rf"\g<0> for all {hour_count} hours", line)
-        for line in whole_verdicts
-        if line.startswith("The cost of ")
-    ]
-    return on_megawatts
-
-
-def audit_later_hours(cut, parts):
-    """Checks the list of later hours against the whole sheet's table, and returns the other parts."""
-    later_rows = table(cut.whole.split("\n\n")[0].splitlines()[2 + cut.end:])
-    expected = [[row[0], f"{row[-3]} MW short"] for row in later_rows if row[-3] != "0"]
-    if not expected:
-        return parts
-    *before, later, surplus, insecure, costs, verdicts = parts
-    assert section(later, "Later hours that aren't covered") == expected
-    return [*before, surplus, insecure, costs, verdicts]
-
-
-def audit_sheet(units, forecast, notices, sheet, cut=None):
-    """`notices` is None for a run without that option, and `cut` for a sheet that has every hour."""
-    parts = [part.splitlines() for part in sheet.split("\n\n")]
-    hourly, orders, *listed, short, surplus, insecure, costs, verdicts = audit_later_hours(cut, parts) if cut else parts
-    header, *rows = section(hourly, "Hourly sheet, in MW")
-    assert header == ["Hour", "Demand", *(unit["name"] for unit in units), "Output", "Short", "Surplus", "Secure"]
-    expected = [] if notices is None else [[notice_line(notice, forecast) for notice in notices]]
-    assert [section(lines, "Notices") for lines in listed] == expected
-    audit_notices(units, notices, rows)
-    megawatts = audit_hours(
-        units,
-        forecast[:cut.end] if cut else forecast,
-        notices,
-        rows,
-        section(short, "Hours that aren't covered"),
-        section(surplus, "Hours with a surplus"),
-        section(insecure, "Hours that aren't secure"),
-    )
-    orders = section(orders, "Orders")
-    total = audit_units(units, rows, orders, table(costs), len(forecast))
-    if cut:
-        settled = re.findall(r"The (.+) of \S+ MWh is unavoidable", cut.whole)
-        audit_verdicts(megawatts, audit_cut(cut, len(forecast), rows, orders, verdicts), may_move=settled)
-    else:
-        audit_verdicts([*megawatts, total], verdicts, may_move=[])
 
 
 def audit(units_path, forecast_path, *options, notices=None, cut=None):
@@ -254,7 +35,7 @@ def audit(units_path, forecast_path, *options, notices=None, cut=None):
         [os.environ["PROGRAM"], units_path, forecast_path, *options], capture_output=True, text=True
     )
     assert run.stderr == "", run.stderr
-    audit_sheet(read_rows(units_path), read_rows(forecast_path), notices, run.stdout, cut)
+    check_sheet(read_rows(units_path), read_rows(forecast_path), notices, run.stdout, cut)
     assert run.returncode == (0 if "Hours that aren't covered: none" in run.stdout else 1)
     return run.stdout
 
@@ -324,7 +105,7 @@ def audit_odd_station(seed):
 
 def notices_kept_by(sheet, rng, count):
     """Notices that this sheet only just keeps, so that they can't be impossible."""
-    header, *rows = table(sheet.split("\n\n")[0].splitlines()[1:])
+    _, header, rows, *_ = read_sheet(sheet)
     notices = []
     for _ in range(count):
         at, first = rng.randrange(2, len(header) - 4), rng.randrange(len(rows))
@@ -365,7 +146,7 @@ def expect_every_figure_read(units, forecast, notices, sheet, cut=None):
             continue  # Only a known best plan can check that figure.
         changed = sheet[:figure.start()] + str(int(figure[0]) + 1) + sheet[figure.end():]
         try:
-            audit_sheet(units, forecast, notices, changed, cut)
+            check_sheet(units, forecast, notices, changed, cut)
         except AssertionError:
             continue
         raise AssertionError(f"nothing checks the last figure of ...{sheet[:figure.end()][-60:]!r}")
