@@ -1,40 +1,101 @@
 # Which Generators to Start
 
-Decides which of a power station's units run each hour, and how they share the load. It reads the
-units and a demand forecast, and prints a sheet for the next shift: each unit's output, the orders to
-start and stop, the total cost, and every hour that's short, in surplus or not secure.
+This command is for a power station's control room. From the station's units and a forecast of demand, it
+decides which units run each hour and how they share the load. It allows for slow starts, slow ramping and
+the spare capacity that's needed if a unit trips.
+
+It prints a sheet for the next shift, with each unit's output, the orders to start and stop, the total cost,
+and every hour that's short, in surplus or not secure. An hour is secure if its demand is met and, whichever
+unit trips, the other running units could make up that output within an hour.
+
+## Planning a day
+Build the program, and give it a file of units and a forecast:
 
     stet build
     tmp/main example/units.csv example/forecast.csv
 
-Part of what that prints:
+That takes under a second, and prints this sheet. Here `...` stands for the lines that are left out.
 
     Hourly sheet, in MW
     Hour   Demand  Coal1  Coal2  Gas1  Gas2  Peak1  Peak2  Output  Short  Surplus  Secure
-    05:00     270    130    100    40  warm      -      -     270      0        0     yes
+    ...
     06:00     360    150    150    60  warm      -      -     360      0        0     yes
     07:00     470    200    190    40    40      -      -     470      0        0     yes
-
+    08:00     540    200    200    90    40     10      -     540      0        0     yes
+    ...
     Orders
     04:00  Gas2   cold start, on in 3 h
     08:00  Peak1  cold start, on at once
-
+    ...
     Hours that aren't covered: none
-
+    ...
     Total cost        386,340.00
 
     The cost of 386,340.00 is within 0.01% of the least possible without more shortfall, surplus or missing reserve.
 
-`Output` is the power that goes to meet demand, so the units' columns add up to `Output` plus
-`Surplus`. The exit code is 0 if demand is met in every hour shown, 1 if it isn't, 2 for bad input, and 3 if
-the sheet couldn't be written.
+A unit's column shows its output, or `warm` while it warms up, or `-` while it's off. `Output` is the power
+that goes to meet demand, so the units' columns add up to `Output` plus `Surplus`.
 
-## The input
+The exit code is 0 if demand is met in every hour shown, 1 if it isn't, 2 for bad input, and 3 if the sheet
+couldn't be written.
+
+## Planning around an outage, for one shift
+`--notices FILE` adds outages, derates and must-run hours. The file example/notices.csv has these:
+
+    unit,kind,from,to,mw
+    Coal1,out,16:00,19:00,
+    Gas1,max,,,120
+    Gas2,run,06:00,09:00,
+    Gas2,run,7:00,7:00,80
+
+`--until HOUR` plans the whole forecast as usual, but ends the sheet with that hour:
+
+    tmp/main example/units.csv example/forecast.csv --notices example/notices.csv --until 07:00
+
+Gas2 now starts an hour sooner, and the night shift is warned that the outage will leave the evening short:
+
+    Hourly sheet, in MW
+    Hour   Demand  Coal1  Coal2  Gas1  Gas2  Peak1  Peak2  Output  Short  Surplus  Secure
+    ...
+    06:00     360    180    100    40    40      -      -     360      0        0     yes
+    07:00     470    200    150    40    80      -      -     470      0        0     yes
+
+    Orders
+    03:00  Gas2  cold start, on in 3 h
+
+    Notices
+    Coal1  16:00 to 19:00  out
+    ...
+    Hours that aren't covered: none
+
+    Later hours that aren't covered
+    17:00  30 MW short
+    18:00  20 MW short
+    ...
+    Total cost        90,320.00
+
+    The cost of 440,175.00 for all 24 hours is within 0.01% of the least possible without more shortfall, surplus or missing reserve.
+
+Write the hour as the sheet labels it. One that isn't in the forecast is refused, and the forecast's last
+gives the usual sheet.
+
+The table, the orders, the lists of hours and the cost table have only the hours shown. A start that's
+ordered in them is charged in full, even if its power comes later. Every notice is still listed. The list
+of later hours appears only if one of them is short, and it doesn't change the exit code.
+
+## The input files
 Each file is CSV with a header. Power is in whole megawatts and time in whole hours, each up to a
 million. Money has at most two decimals, and goes up to a billion.
 
 Each row has to be on one line. A cell may be in quotes, but one that holds a line break is refused, even in
 the header or a column that's ignored. Otherwise two ditto marks (`"`) would swallow a row.
+
+Two slips in any file can go unnoticed, so watch for them:
+- An unquoted `1,200` is two cells. If the row has a spare column for the `200`, it's read as 1 MW.
+- A file that's cut off inside its last figure is read as it stands, so a last demand of 300 can become 30.
+
+### Units
+The units file has a row for each unit.
 
 | Column for a unit | Meaning |
 |-|-|
@@ -52,22 +113,16 @@ No two units may have the same name. Case and invisible characters, such as a ze
 Any run of white space is one space, or nothing at either end, so `Gas1` and `Gas 1` are different. A notice
 finds its unit in the same way, and the sheet shows each name as it's written in the units file.
 
-The forecast has `hour` and `demand_mw`, for any number of hours in a row. Name them by the clock
-(`06:00`), or by number (1, 2, 3), which also suits a day when the clocks change. The plan sees nothing
-past the last hour, so include the next morning if the evening's stops should allow for it.
+### The forecast
+The forecast has the columns `hour` and `demand_mw`, for any number of hours in a row. Name them by the
+clock (`06:00`), or by number (1, 2, 3), which also suits a day when the clocks change. The sheet labels a
+clock hour after the first midnight with its day, as in `06:00+1`.
 
-Two slips in any file can go unnoticed, so watch for them:
-- An unquoted `1,200` is two cells. If the row has a spare column for the `200`, it's read as 1 MW.
-- A file that's cut off inside its last figure is read as it stands, so a last demand of 300 can become 30.
+The plan sees nothing past the last hour. If the evening's stops should allow for the next morning, add
+that morning to the forecast, and keep it off the sheet with `--until`.
 
-## Outages, derates and must-run hours
-`--notices FILE` reads another file, with a row for each notice:
-
-    unit,kind,from,to,mw
-    Coal1,out,10:00,14:00,
-    Gas1,max,,,120
-    Gas2,run,06:00,09:00,
-    Gas2,run,7:00,7:00,80
+### Notices
+A notices file has a row for each notice, with the columns `unit`, `kind`, `from`, `to` and `mw`.
 
 | Kind | Meaning |
 |-|-|
@@ -86,58 +141,45 @@ A notice never excuses a unit from its own rules, so the plan brings it down, or
 time. If a unit can't keep its notices whatever it does, there's no sheet, and the exit code is 2. The
 message names the first such unit, and the first hour by which it must have broken one.
 
-## Ending the sheet early
-`--until HOUR` plans the whole forecast as usual, but ends the sheet with that hour. So the next morning can
-shape the evening's stops, and stay off the sheet. Write the hour as in a notice, such as `23:00`, `6:00+1`
-or `24`. One that isn't in the forecast is refused, and the forecast's last gives the usual sheet.
-
-The table, the orders, the lists of hours and the cost table have only the hours shown. A start that's
-ordered in them is charged in full, even if its power comes later. Every notice is still listed.
-
-If the plan leaves any later hour short, one more list follows the hours that aren't covered. It doesn't
-change the exit code.
-
-    Later hours that aren't covered
-    2  300 MW short
-
-The last line is about the whole plan's cost, as in `The cost of 4,910.00 for all 6 hours is within ...`.
-The lines before it are about the hours shown, though their "without more ..." is about the whole forecast.
-The plan may accept a shortfall, a surplus or missing reserve in those hours to have less later, and then
-it isn't called unavoidable:
-
-    The shortfall of 20 MWh might be cut, but not below 0 MWh. Any cut would add as much or more to the later hours.
-
-To tell which it is, each of those three that isn't 0 gets a search of its own, of up to `--effort` seconds.
-That never changes the plan. At the default effort, it added under a second to six of eight hard forecasts
-for 6 to 24 units, and 3 and 12 seconds to the others.
-
 ## How it decides
-Notices come before every aim, even if that means a shortfall or a surplus, and the sheet's last lines
-speak only of the plans that keep them. Among those, it looks for the least shortfall, then the least
-surplus, then the least missing reserve, and then the least cost. An hour's missing reserve is the power
-that the other running units couldn't replace within an hour of the worst trip.
+Notices come before every aim, even if that means a shortfall or a surplus. Among the plans that keep them,
+the program looks for the least shortfall, then the least surplus, then the least missing reserve, and then
+the least cost. Each is summed over the forecast. The order is strict, so no gain on a later aim makes up
+for any loss on an earlier one. An hour's missing reserve is the power that the other running units couldn't
+replace within an hour of the worst trip, which may not be that of the largest unit.
 
-The search is by branch and bound, and its work is limited, so the sheet's last lines say whether each
-of those is unavoidable or how much lower it might be. `--effort N` allows roughly N seconds for each
-one that's hard to settle, and is 10 by default. The same files and effort give the same sheet. A higher
-effort can give a worse plan, so compare the two sheets before you choose one.
+### The closing lines
+The search's work is limited, and the sheet has the best plan that it found. So the sheet's closing lines
+say whether each amount is unavoidable, or else how much lower it might be. They speak only of the plans
+that keep the notices.
+
+With `--until`, the line on cost is about the whole forecast, and says how many hours that is. The other
+lines are about the hours shown, though their "without more ..." is about the whole forecast, so a surplus
+that prevents a later shortfall is unavoidable. But the plan may also accept a shortfall, a surplus or
+missing reserve in those hours to have less of the same later. Then it isn't called unavoidable, and the
+line ends with "Any cut would add as much or more to the later hours."
+
+### Effort, time and memory
+`--effort N` allows roughly N seconds for each aim that's hard to settle, and is 10 by default. With
+`--until`, the shortfall, surplus and missing reserve in the hours shown may each take that long again,
+which never changes the plan. The same files and effort give the same sheet. A higher effort can give a
+worse plan, so compare the two sheets before you choose one.
 
 A line ends with "A higher --effort searches longer." only if the effort cut its search short. With very large
 figures, rounding can leave a gap even after a search that ran to its end, and then there's no such advice.
 
-The example takes under a second. On 120 generated days for 3 to 12 units, the default took up to 26
-seconds. It always settled the shortfall and the surplus, and the missing reserve in all but four. The
-cost was settled in about three in four, and the gap was otherwise up to 11%.
+At the default effort, a day for up to 12 units takes up to half a minute. That nearly always settles all but
+the cost, which about one day in four is left with a gap, of up to 11%. With 30 units or more, or a whole week,
+a run can take 40 seconds, and often leaves the surplus unsettled if the nights are very low. A higher effort
+can cut that a lot, so read the closing lines.
 
-Notices add little work of their own. But like a change of demand, they can make a day harder or easier to
-settle. With up to four at random, the example took under 2 seconds in 57 runs of 59, and 10 in the others.
-
-With 30 units or more, or a whole week, the default can take 40 seconds, and often leaves the surplus
-unsettled if the nights are very low. For one week of 60 units it left 14,382 MWh, and `--effort 60` cut
-that to 5,095. So read the sheet's last lines. Memory grows with the units times the hours, and is about
-0.6 GB for six units over a year.
+Memory grows with the units times the hours. Six units over a year take about 0.6 GB, and up to 2.5 GB if
+their minimum times and their times to go cold are a week long.
 
 ## What's proved, and what's tested
+Some rules are proved for every input, some are checked on every run, and the rest are only tested.
+`stet prove --thorough` checks the proofs, and `stet test --thorough --scripts` runs the tests.
+
 The proofs begin with the units, the demand and the notices as they were read, and end with the figures
 that are handed to the sheet. They don't cover reading the command line or the files, printing, or the exit
 code. Nor do they say that a run always finishes.
@@ -163,12 +205,14 @@ code. Nor do they say that a run always finishes.
 - An amount counts as "unavoidable" exactly when it's down to what the search says no plan can go below,
   and the cost as "within 0.01%" exactly when it's that close. That the search is right is only tested.
 
-**Checked on every run,** by a check that's proved to refuse just the schedules that break a rule: each
-unit keeps its output range, ramp rate, minimum times on and off, and warm-up time, counting from its
-present state, and keeps each of its notices. A unit may start or stop at its minimum output even if that's
-more than its ramp rate. No start is called off, held, or ordered too late to give power within the
-forecast. If the search ever proposed a plan that broke one of these, the program would stop and print no
-sheet.
+**Checked on every run:**
+- Each unit keeps its output range, ramp rate, minimum times on and off, and warm-up time, counting from
+  its present state. It may start or stop at its minimum output even if that's more than its ramp rate.
+- Each unit keeps each of its notices.
+- No start is called off, held, or ordered too late to give power within the forecast.
+
+That check is proved to refuse just the schedules that break one of these rules. If the search ever
+proposed such a plan, the program would stop and print no sheet.
 
 **Only tested:**
 - That the search finds the best plan, and that "unavoidable", "not below", "within 0.01%" and "Any cut
